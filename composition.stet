@@ -1,0 +1,3 @@
+// Shares of a whole, with an arithmetic of their own that's based on ratios.
+
+pub module
