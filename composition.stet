@@ -1,3 +1,53 @@
 // Shares of a whole, with an arithmetic of their own that's based on ratios.
 
 pub module
+
+import ./core/parts { Parts }
+import ./core/problem
+import ./core/ratios { Ratios }
+
+pub type Problem = problem.Problem
+
+// Named shares of a whole. Each is positive, and together they add up to 1.
+pub type Composition { parts: Parts, ratios: Ratios }
+  claim @ratios.logs.size == @parts.size()
+
+// Turns amounts in any unit into shares, as in `Composition([("rent", 900.0), ("food", 300.0)])`.
+// A zero is refused, since it has no ratio to the other parts.
+pub fn Composition.new(amounts: [(Str, F64)]) -> Composition fails Problem {
+  claim if amounts.any(((_, amount)) => not (amount > 0.0 and amount.is_finite())) { fails }
+
+  parts = Parts(amounts.map(((name, _)) => name))
+  var largest = 0.0
+  for (name, amount) in amounts {
+    if not (amount >= 0.0 and amount.is_finite()) { fail :bad_amount(name) }
+    if amount == 0.0 { fail :zero_amount(name) }
+    largest = max(largest, amount)
+  }
+
+  logs = amounts.map(((_, amount)) => ratios.log_of_ratio(amount, largest))
+  Composition { parts, ratios: Ratios.rescaled(logs) }
+}
+
+// The parts' names, in the order in which they were given.
+pub fn Composition.names(self) -> List<Text> { @parts.names.keys() }
+
+// Each part's name and its share of 1.
+pub fn Composition.shares(self) -> List<(Text, F64)> {
+  fractions = @ratios.fractions()
+  List.filled_by(fractions.size, at => (Text(@parts.name_at(at)), fractions[at]))
+}
+
+// One part's share of 1. This adds up all of the parts, so to read many of them, use `shares`.
+pub fn Composition.share(self, name: Str) -> F64 fails Problem {
+  @ratios.fractions()[@parts.position(name)]
+}
+
+// How many times as large one part is as another.
+pub fn Composition.ratio(self, numerator: Str, denominator: Str) -> F64 fails Problem {
+  ratios.ratio_of_log(@log_of(numerator) - @log_of(denominator))
+}
+
+fn Composition.log_of(self, name: Str) -> ratios.Log fails Problem {
+  @ratios.logs[@parts.position(name)]
+}

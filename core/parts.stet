@@ -1,0 +1,27 @@
+// The names of a whole's parts, in order.
+
+import ./problem { Problem }
+
+// The set is frozen so that every result shares it with its operands, and no name is copied.
+pub type Parts { pub readonly names: Frozen<Set<Text>> }
+  claim @names.size > 0
+
+pub fn Parts.new(names: [Str]) -> Parts fails Problem {
+  claim if succeeds { result.size() == names.size }
+
+  if names.is_empty() { fail :no_parts }
+  var unique = Set<Text>()
+  for name in names {
+    if not unique.add(name) { fail :repeated_part(name) }
+  }
+
+  Parts { names: Frozen.of(unique) }
+}
+
+pub fn Parts.size(self) -> Size { @names.size }
+
+pub fn Parts.name_at(self, position: Int) -> Str { @names.key_at(position) }
+
+pub fn Parts.position(self, name: Str) -> Size fails Problem {
+  @names.position(name) else fail :unknown_part(name)
+}

@@ -1,0 +1,23 @@
+// The one type that every call in the package fails with.
+
+pub type Problem =
+  | no_parts
+  | repeated_part(Text)
+  | unknown_part(Text)
+  | bad_amount(Text)
+  | zero_amount(Text)
+  | too_extreme
+
+pub Problem is Shown {
+  fn text(self) -> Text {
+    match self {
+      :no_parts => "there has to be at least one part"
+      :repeated_part(name) => "the part \"{name}\" is named twice"
+      :unknown_part(name) => "there's no part named \"{name}\""
+      :bad_amount(name) => "the amount of \"{name}\" is negative or isn't a finite number"
+      :zero_amount(name) =>
+        "the amount of \"{name}\" is zero, and no replacement is declared for it"
+      :too_extreme => "one part would be more than 2^1000 times another"
+    }
+  }
+}

@@ -1,0 +1,63 @@
+// Samples for the tests, and a plain model that works on floats, as the textbook formulas do.
+
+import composition { Composition }
+
+pub const names: List<Text> = ["a", "b", "c", "d", "e", "f", "g", "h"]
+
+pub type Count = Int where 1 <= it <= 100_000
+
+// Four ordinary amounts.
+pub data Sample { counts: [Count; 4] }
+
+pub fn Sample.amounts(self) -> List<F64> { @counts.map(count => F64(count) / 8.0) }
+
+pub fn Sample.whole(self) -> Composition { of(@amounts()) }
+
+pub type Power = Int where -499 <= it <= 499
+
+// Four amounts whose ratios reach nearly to the limit of 2^1000.
+pub data WideSample { powers: [Power; 4], counts: [Count; 4] }
+
+pub fn WideSample.amounts(self) -> List<F64> {
+  List.filled_by(4, at => (1.0 + F64(@counts[at]) / 100_000.0).ldexp(@powers[at]))
+}
+
+pub fn WideSample.whole(self) -> Composition { of(@amounts()) }
+
+// Names the amounts a, b, c and so on.
+pub fn named(amounts: [F64]) -> List<(Str, F64)> {
+  List.filled_by(amounts.size, at => (names[at][..], amounts[at]))
+}
+
+pub fn of(amounts: [F64]) -> Composition { Composition(named(amounts)) }
+
+pub fn closed(amounts: [F64]) -> List<F64> {
+  var total = 0.0
+  for amount in amounts { total += amount }
+  amounts.map(amount => amount / total)
+}
+
+pub fn is_close(actual: F64, expected: F64, tolerance: F64 = 1e-14) -> Bool {
+  actual.is_near(expected, expected.abs() * tolerance)
+}
+
+// Whether the shares are those of the amounts, each within a tolerance that's relative to its size.
+pub fn matches(whole: Composition, amounts: [F64], tolerance: F64 = 1e-14) -> Bool {
+  (shares, expected) = (whole.shares(), closed(amounts))
+  if shares.size != expected.size { return false }
+  for at, (_, share) in shares {
+    if not is_close(share, expected[at], tolerance) { return false }
+  }
+
+  true
+}
+
+pub fn is_valid(whole: Composition) -> Bool {
+  var total = 0.0
+  for (_, share) in whole.shares() {
+    if not (0.0 < share <= 1.0) { return false }
+    total += share
+  }
+
+  is_close(total, 1.0)
+}

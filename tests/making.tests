@@ -1,0 +1,46 @@
+import composition { Composition }
+import ./helpers { WideSample, Sample, is_close, is_valid, matches, of }
+
+test "amounts become shares of 1" {
+  budget = Composition([("rent", 900.0), ("food", 450.0), ("fun", 450.0)])
+  expect budget.names() == ["rent", "food", "fun"]
+  expect budget.shares() == [("rent", 0.5), ("food", 0.25), ("fun", 0.25)]
+  expect budget.share("food") == 0.25
+  expect budget.ratio("rent", "fun") == 2.0
+  expect budget.share("gym") fails :unknown_part("gym")
+  expect budget.ratio("rent", "gym") fails :unknown_part("gym")
+}
+
+expect of([7.0]).shares() == [("a", 1.0)]
+expect of([]) fails :no_parts
+expect Composition([("a", 1.0), ("a", 2.0)]) fails :repeated_part("a")
+expect of([1.0, each(0.0, -0.0)]) fails :zero_amount("b")
+expect of([1.0, each(-1.0, F64.nan(), F64.infinity(), -F64.infinity())]) fails :bad_amount("b")
+
+test "even the smallest share keeps its precision" (sample: WideSample) {
+  amounts = sample.amounts()
+  expect matches(sample.whole(), amounts, 2e-15)
+  expect is_close(sample.whole().ratio("b", "d"), amounts[1] / amounts[3], 2e-15)
+}
+
+test "the unit makes no difference" (sample: Sample, factor: helpers.Count) {
+  expect of(sample.amounts().map(amount => amount * F64(factor))).shares()
+    == sample.whole().shares()
+}
+
+test "amounts may be at either end of the floats" {
+  expect matches(of([F64.max_value(), F64.max_value()]), [1.0, 1.0])
+  expect matches(of([5e-324, 1.5e-323]), [1.0, 3.0])
+}
+
+test "a part may be 2^1000 times another, and no more" {
+  limit = F64(2.0).powi(1000)
+  expect is_valid(of([1.0, limit]))
+  expect of([1.0, limit * 1.000000000001]) fails :too_extreme
+  expect of([5e-324, F64.max_value()]) fails :too_extreme
+}
+
+test "any floats give valid shares or are refused" (amounts: [F64; 3]) {
+  whole = of(amounts) catch _ { return }
+  expect is_valid(whole)
+}
