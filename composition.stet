@@ -4,7 +4,7 @@ pub module
 
 import ./core/parts { Parts }
 import ./core/problem
-import ./core/ratios { Ratios }
+import ./core/ratios { Log, Ratios }
 
 pub type Problem = problem.Problem
 
@@ -29,6 +29,12 @@ pub fn Composition.new(amounts: [(Str, F64)]) -> Composition fails Problem {
   Composition { parts, ratios: Ratios.rescaled(logs) }
 }
 
+// Equal shares. Adding them to another value changes nothing.
+pub fn Composition.even(names: [Str]) -> Composition fails Problem {
+  parts = Parts(names)
+  Composition { parts, ratios: Ratios.rescaled(List.filled(names.size, i128(0))) }
+}
+
 // The parts' names, in the order in which they were given.
 pub fn Composition.names(self) -> List<Text> { @parts.names.keys() }
 
@@ -48,6 +54,24 @@ pub fn Composition.ratio(self, numerator: Str, denominator: Str) -> F64 fails Pr
   ratios.ratio_of_log(@log_of(numerator) - @log_of(denominator))
 }
 
-fn Composition.log_of(self, name: Str) -> ratios.Log fails Problem {
-  @ratios.logs[@parts.position(name)]
+// Whether the two have the same parts, in any order, with exactly the same shares.
+pub fn Composition.has_same_shares(self, other: Composition) -> Bool {
+  @ratios.logs == (other.logs_for(@parts) catch _ { return false })
 }
+
+// Applies a change, by multiplying the parts that have the same name and rescaling.
+pub fn Composition.add(self, change: Composition) -> Composition fails Problem {
+  Composition { ..self, ratios: @ratios.add(change.logs_for(@parts)) }
+}
+
+// Undoes `add`, exactly. `after.subtract(before)` is the change that leads from one to the other.
+pub fn Composition.subtract(self, change: Composition) -> Composition fails Problem {
+  Composition { ..self, ratios: @ratios.subtract(change.logs_for(@parts)) }
+}
+
+// Returns the logs in the order of `parts`, which have to be the same parts.
+fn Composition.logs_for(self, parts: Parts) -> List<Log> fails Problem {
+  parts.positions_in(@parts).map(position => @ratios.logs[position])
+}
+
+fn Composition.log_of(self, name: Str) -> Log fails Problem { @ratios.logs[@parts.position(name)] }

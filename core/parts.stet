@@ -25,3 +25,24 @@ pub fn Parts.name_at(self, position: Int) -> Str { @names.key_at(position) }
 pub fn Parts.position(self, name: Str) -> Size fails Problem {
   @names.position(name) else fail :unknown_part(name)
 }
+
+// Returns where each of these parts is in `other`, which has to have the same names in any order.
+pub fn Parts.positions_in(self, other: Parts) -> List<Size> fails Problem {
+  claim if succeeds {
+    result.size == @size() and every at, position in result {
+      position < other.size() and other.name_at(position) == @name_at(at)
+    }
+  }
+
+  if other.size() > @size() {
+    extra = other.names.keys().first_where(name => not @names.has(name))
+    fail :unmatched_part(extra else panic("the larger set has a name of its own"))
+  }
+
+  var positions = List<Size>()
+  for name in @names.value {
+    positions.push(other.names.position(name) else fail :unmatched_part(name))
+  }
+
+  positions
+}

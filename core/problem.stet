@@ -6,6 +6,7 @@ pub type Problem =
   | unknown_part(Text)
   | bad_amount(Text)
   | zero_amount(Text)
+  | unmatched_part(Text)
   | too_extreme
 
 pub Problem is Shown {
@@ -17,6 +18,7 @@ pub Problem is Shown {
       :bad_amount(name) => "the amount of \"{name}\" is negative or isn't a finite number"
       :zero_amount(name) =>
         "the amount of \"{name}\" is zero, and no replacement is declared for it"
+      :unmatched_part(name) => "the part \"{name}\" is in one whole and not in the other"
       :too_extreme => "one part would be more than 2^1000 times another"
     }
   }

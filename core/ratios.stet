@@ -23,11 +23,32 @@ pub type Ratios { pub readonly logs: List<Log> }
 pub fn Ratios.rescaled(logs: [i128]) -> Ratios fails Problem {
   require logs.size > 0
 
-  claim if succeeds { result.logs.size == logs.size }
+  claim fails == any a in logs {
+    any b in logs { a - b > widest_gap }
+  }
+
+  claim if succeeds {
+    result.logs.size == logs.size
+      and every at, log in logs { result.logs[at] - result.logs[0] == log - logs[0] }
+  }
 
   top = logs.max() else panic("there's at least one log")
   if logs.any(log => top - log > widest_gap) { fail :too_extreme }
   Ratios { logs: logs.map(log => Log(log - top)) }
+}
+
+// Multiplies each part by the matching one in `others`.
+pub fn Ratios.add(self, others: [Log]) -> Ratios fails Problem {
+  require others.size == @logs.size
+
+  Ratios.rescaled(List.filled_by(others.size, at => i128(@logs[at]) + others[at]))
+}
+
+// Divides each part by the matching one in `others`.
+pub fn Ratios.subtract(self, others: [Log]) -> Ratios fails Problem {
+  require others.size == @logs.size
+
+  Ratios.rescaled(List.filled_by(others.size, at => i128(@logs[at]) - others[at]))
 }
 
 // Returns each part's share of 1.
