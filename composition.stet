@@ -69,6 +69,24 @@ pub fn Composition.subtract(self, change: Composition) -> Composition fails Prob
   Composition { ..self, ratios: @ratios.subtract(change.logs_for(@parts)) }
 }
 
+// Raises each part to a power and rescales. A factor of 2 applies a change twice, 0.5 applies half
+// of it, and -1 reverses it.
+pub fn Composition.scale(self, factor: F64) -> Composition fails Problem {
+  Composition { ..self, ratios: @ratios.scale(factor) }
+}
+
+// Returns the shares that are a fraction of the way to `end`. A fraction of 0 gives exactly these
+// shares and 1 gives exactly `end`'s. Outside that range, the same line is extended.
+pub fn Composition.interpolate(self, end: Composition, fraction: F64) -> Composition fails Problem {
+  Composition { ..self, ratios: @ratios.interpolate(end.logs_for(@parts), fraction) }
+}
+
+// The Aitchison distance, which depends only on ratios. Applying the same change to both values
+// leaves it as it was.
+pub fn Composition.distance(self, other: Composition) -> F64 fails Problem {
+  @ratios.distance(other.logs_for(@parts))
+}
+
 // Returns the logs in the order of `parts`, which have to be the same parts.
 fn Composition.logs_for(self, parts: Parts) -> List<Log> fails Problem {
   parts.positions_in(@parts).map(position => @ratios.logs[position])

@@ -18,3 +18,13 @@ pub fn subtracting_is_reversible(start: Composition, change: Composition) -> Boo
   restored = changed.add(change) catch _ { return false }
   restored.has_same_shares(start)
 }
+
+// There are valid shares at every point between two values that have the same parts.
+pub fn interpolating_stays_in_range(start: Composition, end: Composition, fraction: F64) -> Bool {
+  require 0.0 <= fraction <= 1.0
+
+  claim result
+
+  _ = start.interpolate(end, fraction) catch problem { return problem is :unmatched_part(_) }
+  true
+}

@@ -7,6 +7,7 @@ pub type Problem =
   | bad_amount(Text)
   | zero_amount(Text)
   | unmatched_part(Text)
+  | not_finite
   | too_extreme
 
 pub Problem is Shown {
@@ -19,6 +20,7 @@ pub Problem is Shown {
       :zero_amount(name) =>
         "the amount of \"{name}\" is zero, and no replacement is declared for it"
       :unmatched_part(name) => "the part \"{name}\" is in one whole and not in the other"
+      :not_finite => "a number is infinite or NaN"
       :too_extreme => "one part would be more than 2^1000 times another"
     }
   }

@@ -13,7 +13,16 @@ const doubling = 1 << 52
 // No part is more than 2^1000 times another. Not far past that, a share would be 0 as a float.
 pub const widest_gap = 1000 * doubling
 
+// Turns a log into the natural logarithm, in which distances and coordinates are given.
+pub const natural_log_of_step = F64(2.0).ln() / F64(doubling)
+
+// Stands for 1 in a fraction that multiplies a log. The product is then right to within two steps.
+const fixed_one = 1 << 62
+
 pub type Log = Int where -widest_gap <= it <= 0
+
+// The difference between two logs.
+pub type Gap = Int where -widest_gap <= it <= widest_gap
 
 // The largest part's log is 0, so each set of shares has just one form.
 pub type Ratios { pub readonly logs: List<Log> }
@@ -49,6 +58,62 @@ pub fn Ratios.subtract(self, others: [Log]) -> Ratios fails Problem {
   require others.size == @logs.size
 
   Ratios.rescaled(List.filled_by(others.size, at => i128(@logs[at]) - others[at]))
+}
+
+// Raises each part to a power.
+pub fn Ratios.scale(self, factor: F64) -> Ratios fails Problem {
+  Ratios.rescaled(@logs.map(log => times(log, factor)))
+}
+
+// Moves each log a fraction of the way to the matching one in `others`.
+pub fn Ratios.interpolate(self, others: [Log], fraction: F64) -> Ratios fails Problem {
+  require others.size == @logs.size
+
+  claim if 0.0 <= fraction <= 1.0 { succeeds }
+
+  var logs = List<i128>()
+  for at, log in @logs {
+    invariant if 0.0 <= fraction <= 1.0 {
+      every moved in logs { -widest_gap <= moved <= 0 }
+    }
+
+    logs.push(times(others[at] - log, fraction) + log)
+  }
+
+  Ratios.rescaled(logs)
+}
+
+// Multiplies without turning `gap` into a float, which would lose its low bits. So a whole factor
+// gives exactly what repeated adding does.
+fn times(gap: Gap, factor: F64) -> i128 fails Problem {
+  claim if 0.0 <= factor <= 1.0 { succeeds and min(gap, 0) <= result <= max(gap, 0) }
+
+  if not factor.is_finite() { fail :not_finite }
+  if gap == 0 { return 0 }
+  if factor.abs() <= 1.0 { return times_fraction(gap, factor) }
+  whole = factor.to_int() else fail :too_extreme
+  i128(gap) * whole + times_fraction(gap, factor - factor.trunc())
+}
+
+fn times_fraction(gap: Gap, fraction: F64) -> i128 {
+  require -1.0 <= fraction <= 1.0
+
+  claim if fraction >= 0.0 { min(gap, 0) <= result <= max(gap, 0) }
+
+  i128(gap) * Int(fraction * F64(fixed_one)) / fixed_one
+}
+
+// Returns the Aitchison distance: the length of the differences in logs, less their mean.
+pub fn Ratios.distance(self, others: [Log]) -> F64 {
+  require others.size == @logs.size
+
+  // The mean is taken out in integers, so close values keep their precision. Each deviation is
+  // `count` times too large until the end.
+  count = others.size
+  gaps = List.filled_by(count, at => i128(@logs[at] - others[at]))
+  total = gaps.sum()
+  deviations = gaps.map(gap => F64(gap * count - total))
+  math.exact_dot(deviations, deviations).sqrt() / F64(count) * natural_log_of_step
 }
 
 // Returns each part's share of 1.

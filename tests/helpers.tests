@@ -61,3 +61,13 @@ pub fn is_valid(whole: Composition) -> Bool {
 
   is_close(total, 1.0)
 }
+
+// The Aitchison distance, by its definition over every pair of parts.
+pub fn plain_distance(a: [F64], b: [F64]) -> F64 {
+  var total = 0.0
+  for i in 0..a.size {
+    for j in 0..i { total += ((a[i] / a[j]).ln() - (b[i] / b[j]).ln()).powi(2) }
+  }
+
+  (total / F64(a.size)).sqrt()
+}
