@@ -38,6 +38,8 @@ pub fn Composition.even(names: [Str]) -> Composition fails Problem {
 // The parts' names, in the order in which they were given.
 pub fn Composition.names(self) -> List<Text> { @parts.names.keys() }
 
+pub fn Composition.has(self, name: Str) -> Bool { @parts.names.has(name) }
+
 // Each part's name and its share of 1.
 pub fn Composition.shares(self) -> List<(Text, F64)> {
   fractions = @ratios.fractions()
@@ -87,9 +89,51 @@ pub fn Composition.distance(self, other: Composition) -> F64 fails Problem {
   @ratios.distance(other.logs_for(@parts))
 }
 
+// Keeps only the named parts, in that order, and rescales them. Their ratios stay exactly the same.
+pub fn Composition.keep(self, names: [Str]) -> Composition fails Problem {
+  claim succeeds == (parts.are_valid_names(names) and names.all(name => @has(name)))
+  claim if succeeds {
+    every name: Text { result.has(name) == names.has(name) }
+  }
+
+  claim if succeeds { result.has_ratios_of(self) }
+
+  kept = Parts(names)
+  logs = names.map(name => i128(@log_of(name)))
+  Composition { ..self, parts: kept, ratios: Ratios.rescaled(logs) }
+}
+
+// Removes one part, and rescales the others. Their ratios stay exactly the same.
+pub fn Composition.drop(self, name: Str) -> Composition fails Problem {
+  claim fails == (not @has(name) or @parts.size() == 1)
+  claim if succeeds {
+    every other: Text { result.has(other) == (@has(other) and other != name) }
+  }
+
+  claim if succeeds { result.has_ratios_of(self) }
+
+  var others = List.filled_by(@parts.size(), at => @parts.name_at(at))
+  _ = others.remove(@parts.position(name))
+  @keep(others)
+}
+
 // Returns the logs in the order of `parts`, which have to be the same parts.
 fn Composition.logs_for(self, parts: Parts) -> List<Log> fails Problem {
   parts.positions_in(@parts).map(position => @ratios.logs[position])
 }
 
 fn Composition.log_of(self, name: Str) -> Log fails Problem { @ratios.logs[@parts.position(name)] }
+
+// The log of the ratio between two parts, which is all that `ratio` depends on.
+pub spec fn Composition.gap(self, a: Str, b: Str) -> Int {
+  (i, j) = (@parts.names.position(a) else 0, @parts.names.position(b) else 0)
+  @ratios.logs[i] - @ratios.logs[j]
+}
+
+pub spec fn Composition.has_ratios_of(self, other: Composition) -> Bool {
+  every a: Text {
+    every b: Text {
+      if @has(a) and @has(b) { @gap(a, b) == other.gap(a, b) }
+    }
+  }
+}

@@ -28,3 +28,16 @@ pub fn interpolating_stays_in_range(start: Composition, end: Composition, fracti
   _ = start.interpolate(end, fraction) catch problem { return problem is :unmatched_part(_) }
   true
 }
+
+// Any part but the last can be dropped, and that leaves the ratio of any other two as it was.
+pub fn dropping_keeps_ratios(whole: Composition, dropped: Str, a: Str, b: Str) -> Bool {
+  require a != dropped, b != dropped
+
+  claim result
+
+  _ = whole.share(dropped) catch _ { return true }
+  before = whole.ratio(a, b) catch _ { return true }
+  rest = whole.drop(dropped) catch _ { return false }
+  after = rest.ratio(a, b) catch _ { return false }
+  after.bits() == before.bits()
+}

@@ -6,8 +6,17 @@ import ./problem { Problem }
 pub type Parts { pub readonly names: Frozen<Set<Text>> }
   claim @names.size > 0
 
+pub spec fn are_valid_names(names: [Str]) -> Bool {
+  names.size > 0 and every i in 0..names.size {
+    every j in 0..i { names[i] != names[j] }
+  }
+}
+
 pub fn Parts.new(names: [Str]) -> Parts fails Problem {
-  claim if succeeds { result.size() == names.size }
+  claim succeeds == are_valid_names(names)
+  claim if succeeds {
+    result.size() == names.size and every at, name in names { result.name_at(at) == name }
+  }
 
   if names.is_empty() { fail :no_parts }
   var unique = Set<Text>()
