@@ -5,6 +5,7 @@ pub module
 import ./core/parts { Parts }
 import ./core/problem
 import ./core/ratios { Log, Ratios }
+import ./core/rounding
 
 pub type Problem = problem.Problem
 
@@ -54,6 +55,35 @@ pub fn Composition.share(self, name: Str) -> F64 fails Problem {
 // How many times as large one part is as another.
 pub fn Composition.ratio(self, numerator: Str, denominator: Str) -> F64 fails Problem {
   ratios.ratio_of_log(@log_of(numerator) - @log_of(denominator))
+}
+
+// Each part's name and its share in whole units, such as percent for a total of 100. The numbers
+// add up to exactly `total`, and a small part may get 0.
+pub fn Composition.round(self, total: Int) -> List<(Text, Int)> fails Problem {
+  claim fails == (total < 0)
+  claim if succeeds {
+    result.size == @parts.size() and result.sum(((_, count)) => count) == total
+  }
+
+  claim if succeeds {
+    every at, (name, count) in result {
+      name == @parts.name_at(at)
+        and count >= 0
+        and rounding.is_near_quota(count, @ratios.weights(), at, total)
+    }
+  }
+
+  if total < 0 { fail :negative_total }
+  counts = rounding.apportion(@ratios.weights(), total)
+  List.filled_by(counts.size, at => (Text(@parts.name_at(at)), counts[at]))
+}
+
+// Prints as "rent 66.7%, food 33.3%", with figures that add up to exactly 100.0.
+pub Composition is Shown {
+  fn text(self) -> Text {
+    tenths = @round(1000) catch _ { panic("1000 isn't negative") }
+    tenths.map(((name, count)) => "{name} {count / 10}.{count % 10}%").join(", ")
+  }
 }
 
 // Whether the two have the same parts, in any order, with exactly the same shares.

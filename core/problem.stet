@@ -8,6 +8,7 @@ pub type Problem =
   | zero_amount(Text)
   | unmatched_part(Text)
   | not_finite
+  | negative_total
   | too_extreme
 
 pub Problem is Shown {
@@ -21,6 +22,7 @@ pub Problem is Shown {
         "the amount of \"{name}\" is zero, and no replacement is declared for it"
       :unmatched_part(name) => "the part \"{name}\" is in one whole and not in the other"
       :not_finite => "a number is infinite or NaN"
+      :negative_total => "the total can't be negative"
       :too_extreme => "one part would be more than 2^1000 times another"
     }
   }

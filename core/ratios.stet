@@ -6,6 +6,7 @@
 
 import math
 import ./problem { Problem }
+import ./rounding { Weight, heaviest }
 
 // The log of a ratio of 2. One step of a log changes a ratio by 1.5e-16, much as a float's does.
 const doubling = 1 << 52
@@ -123,6 +124,19 @@ pub fn Ratios.fractions(self) -> List<F64> {
   sizes = @logs.map(log => ratio_of_log(log))
   total = math.exact_sum(sizes)
   sizes.map(size => size / total)
+}
+
+// Returns whole numbers in the same proportions as the parts.
+pub fn Ratios.weights(self) -> List<Weight> {
+  claim result.size == @logs.size and result.has(heaviest)
+
+  @logs.map(log => weight_of_log(log))
+}
+
+fn weight_of_log(log: Log) -> Weight {
+  // The prover can't see that 2 to the power of 0 is 1.
+  if log == 0 { return heaviest }
+  (ratio_of_log(log) * F64(heaviest)).to_int(0, heaviest) else panic("no part exceeds the largest")
 }
 
 // Returns the log of `amount / reference`, which are both positive and finite.

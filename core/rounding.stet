@@ -1,0 +1,59 @@
+// Rounds shares to whole numbers that add up to a total, by the largest remainder method.
+
+pub const heaviest = 1 << 62
+
+pub type Weight = Int where 0 <= it <= heaviest
+
+// Remainders are compared to about a billionth of a unit. Otherwise a tie, as between 12.5 and
+// 37.5, would be settled by the rounding error in the shares' last digits.
+const remainder_steps = 1 << 30
+
+// Splits `total` in proportion to the weights. Each part's quota is rounded down, and the units
+// that are left go to the largest remainders. A tie goes to the larger part, and then the earlier.
+pub fn apportion(weights: [Weight], total: Int) -> List<Int> {
+  require total >= 0, weights.has(heaviest)
+
+  claim result.size == weights.size and result.sum() == total
+  claim every at, count in result { count >= 0 and is_near_quota(count, weights, at, total) }
+
+  var whole = i128(0)
+  for at, weight in weights {
+    invariant whole == weights[..at].sum() and whole <= at * heaviest
+
+    whole += weight
+  }
+
+  var counts = List<Int>(), remainders = List<i128>(), left = total
+  step = whole / remainder_steps
+  for at, weight in weights {
+    invariant counts.size == at and remainders.size == at and left == total - counts.sum()
+    invariant 0 <= total * weights[..at].sum() - counts.sum() * whole <= at * whole
+    invariant every i, count in counts { count == total * weights[i] / whole }
+
+    quota = i128(total) * weight
+    count = Int(quota / whole)
+    counts.push(count)
+    remainders.push((quota % whole + step / 2) / step)
+    left -= count
+  }
+
+  var order = List.filled_by(weights.size, at => at)
+  order.sort_by(at => (-remainders[at], -weights[at]))
+
+  spec floors = counts
+  for rank in 0..left {
+    invariant counts.size == floors.size and counts.sum() == floors.sum() + rank
+    invariant every i, count in counts { floors[i] <= count <= floors[i] + 1 }
+    invariant every later in rank..order.size { counts[order[later]] == floors[order[later]] }
+
+    counts[order[rank]] += 1
+  }
+
+  counts
+}
+
+// Whether `count` is within one unit of the exact share of `total` that a weight stands for.
+pub spec fn is_near_quota(count: Int, weights: [Weight], at: Int, total: Int) -> Bool {
+  whole = weights.sum()
+  (count - 1) * whole <= total * (weights.get(at) else 0) <= (count + 1) * whole
+}

@@ -1,0 +1,66 @@
+import composition { Composition }
+import ./helpers { WideSample, of }
+
+fn rounded(amounts: [F64], total: Int) -> List<Int> {
+  of(amounts).round(total).map(((_, count)) => count)
+}
+
+expect of([1.0, 1.0, 1.0]).round(100) == [("a", 34), ("b", 33), ("c", 33)]
+expect rounded([10.0, 20.0, 70.0], 100) == [10, 20, 70]
+expect rounded([12.5, 37.5, 50.0], 100) == [12, 38, 50]
+expect rounded([37.5, 12.5, 50.0], 100) == [38, 12, 50]
+expect rounded([1.0, 1e-200], 100) == [100, 0]
+expect rounded([1.0, 2.0], 0) == [0, 0]
+expect rounded([1.0, 1.0], Int.max_value()) == [1 << 62, (1 << 62) - 1]
+expect rounded([1.0, 2.0], -1) fails :negative_total
+expect "{of([1.0, 1.0, 1.0])}" == "a 33.4%, b 33.3%, c 33.3%"
+expect "{of([1.0, 1e-9])}" == "a 100.0%, b 0.0%"
+
+// Hands out one unit at a time, to whichever part is owed the most, in exact arithmetic.
+fn plain_rounded(amounts: [Int], total: Int) -> List<Int> {
+  whole = amounts.sum()
+  var counts = List.filled(amounts.size, 0)
+  for _ in 0..total {
+    owed = List.filled_by(amounts.size, at => amounts[at] * total - counts[at] * whole)
+    var best = 0
+    for at in 1..amounts.size {
+      if (owed[at], amounts[at]) > (owed[best], amounts[best]) { best = at }
+    }
+
+    counts[best] += 1
+  }
+
+  counts
+}
+
+test "small amounts round as they would in exact arithmetic, ties included" {
+  for code in 0..8 * 8 * 8 * 8 {
+    amounts = [code % 8 + 1, code / 8 % 8 + 1, code / 64 % 8 + 1, code / 512 + 1]
+    for total in [1, 2, 3, 7, 10, 24, 100] {
+      expect rounded(amounts.map(amount => F64(amount)), total) == plain_rounded(amounts, total)
+    }
+  }
+}
+
+test "any total is met, and a larger part never shows as less" (sample: WideSample, total: Int) {
+  amounts = sample.amounts()
+  counts = rounded(amounts, total) catch :negative_total {
+    expect total < 0
+    return
+  }
+
+  expect counts.sum() == total
+  for i, share in helpers.closed(amounts) {
+    quota = share * F64(total)
+    expect F64(counts[i]).is_near(quota, 1.0 + quota * 2e-15)
+    for j in 0..4 {
+      if amounts[i] > amounts[j] { expect counts[i] >= counts[j] }
+    }
+  }
+}
+
+test "there may be far more parts than units" {
+  names = List.filled_by(5000, at => "part {at}")
+  counts = Composition.even(names.map(name => name[..])).round(100).map(((_, count)) => count)
+  expect counts == List.filled(100, 1) + List.filled(4900, 0)
+}
