@@ -6,11 +6,15 @@ import ./core/parts { Parts }
 import ./core/problem
 import ./core/ratios { Log, Ratios }
 import ./core/rounding
+import ./core/zeros { Replacements }
 
 pub type Problem = problem.Problem
+pub type ZeroPolicy = zeros.ZeroPolicy
+pub type Replacement = zeros.Replacement
+pub type Unit = zeros.Unit
 
 // Named shares of a whole. Each is positive, and together they add up to 1.
-pub type Composition { parts: Parts, ratios: Ratios }
+pub type Composition { parts: Parts, ratios: Ratios, records: Replacements }
   claim @ratios.logs.size == @parts.size()
 
 // Turns amounts in any unit into shares, as in `Composition([("rent", 900.0), ("food", 300.0)])`.
@@ -18,22 +22,47 @@ pub type Composition { parts: Parts, ratios: Ratios }
 pub fn Composition.new(amounts: [(Str, F64)]) -> Composition fails Problem {
   claim if amounts.any(((_, amount)) => not (amount > 0.0 and amount.is_finite())) { fails }
 
-  parts = Parts(amounts.map(((name, _)) => name))
-  var largest = 0.0
-  for (name, amount) in amounts {
-    if not (amount >= 0.0 and amount.is_finite()) { fail :bad_amount(name) }
-    if amount == 0.0 { fail :zero_amount(name) }
-    largest = max(largest, amount)
+  Composition.replacing_zeros(amounts, :refuse, sample: "")
+}
+
+// The same, but replaces zeros as the policy says. Each replacement is recorded under `sample`,
+// which should tell this sample from the others that it will be combined with.
+pub fn Composition.replacing_zeros(
+  amounts: [(Str, F64)],
+  policy: ZeroPolicy,
+  sample: Str,
+) -> Composition fails Problem {
+  // A zero gets in only if the policy covers it, and then there's a record of it.
+  claim if succeeds {
+    every (part, amount) in amounts {
+      if amount == 0.0 {
+        policy.substitute(part) is some((unit, value)) and any record in result.records.value {
+          record.sample == sample
+            and record.part == part
+            and record.unit == unit
+            and record.value_bits == value.bits()
+        }
+      }
+    }
   }
 
-  logs = amounts.map(((_, amount)) => ratios.log_of_ratio(amount, largest))
-  Composition { parts, ratios: Ratios.rescaled(logs) }
+  // Nothing else is recorded.
+  claim if succeeds {
+    every record in result.records.value {
+      any (part, amount) in amounts { part == record.part and amount == 0.0 }
+    }
+  }
+
+  parts = Parts(amounts.map(((name, _)) => name))
+  records = zeros.replacements_for(amounts, policy, sample)
+  Composition { parts, ratios: zeros.ratios_of(amounts, records), records }
 }
 
 // Equal shares. Adding them to another value changes nothing.
 pub fn Composition.even(names: [Str]) -> Composition fails Problem {
   parts = Parts(names)
-  Composition { parts, ratios: Ratios.rescaled(List.filled(names.size, i128(0))) }
+  logs = List.filled(names.size, i128(0))
+  Composition { parts, ratios: Ratios.rescaled(logs), records: Frozen.of(Set()) }
 }
 
 // The parts' names, in the order in which they were given.
@@ -86,31 +115,53 @@ pub Composition is Shown {
   }
 }
 
+// The zeros that were replaced in this value, and in all those that it was computed from.
+pub fn Composition.replacements(self) -> List<Replacement> {
+  claim every record: Replacement { result.has(record) == @records.has(record) }
+
+  @records.keys()
+}
+
 // Whether the two have the same parts, in any order, with exactly the same shares.
 pub fn Composition.has_same_shares(self, other: Composition) -> Bool {
   @ratios.logs == (other.logs_for(@parts) catch _ { return false })
 }
 
 // Applies a change, by multiplying the parts that have the same name and rescaling.
-pub fn Composition.add(self, change: Composition) -> Composition fails Problem {
-  Composition { ..self, ratios: @ratios.add(change.logs_for(@parts)) }
+pub fn Composition.add(take self, change: Composition) -> Composition fails Problem {
+  claim if succeeds { result.has_records_of(old self, change) }
+
+  @ratios = @ratios.add(change.logs_for(@parts))
+  @records = zeros.combined(take @records, change.records)
+  self
 }
 
 // Undoes `add`, exactly. `after.subtract(before)` is the change that leads from one to the other.
-pub fn Composition.subtract(self, change: Composition) -> Composition fails Problem {
-  Composition { ..self, ratios: @ratios.subtract(change.logs_for(@parts)) }
+pub fn Composition.subtract(take self, change: Composition) -> Composition fails Problem {
+  claim if succeeds { result.has_records_of(old self, change) }
+
+  @ratios = @ratios.subtract(change.logs_for(@parts))
+  @records = zeros.combined(take @records, change.records)
+  self
 }
 
 // Raises each part to a power and rescales. A factor of 2 applies a change twice, 0.5 applies half
 // of it, and -1 reverses it.
 pub fn Composition.scale(self, factor: F64) -> Composition fails Problem {
+  claim if succeeds { result.records == @records }
+
   Composition { ..self, ratios: @ratios.scale(factor) }
 }
 
 // Returns the shares that are a fraction of the way to `end`. A fraction of 0 gives exactly these
 // shares and 1 gives exactly `end`'s. Outside that range, the same line is extended.
-pub fn Composition.interpolate(self, end: Composition, fraction: F64) -> Composition fails Problem {
-  Composition { ..self, ratios: @ratios.interpolate(end.logs_for(@parts), fraction) }
+pub fn Composition.interpolate(take self, end: Composition, fraction: F64) -> Composition
+    fails Problem {
+  claim if succeeds { result.has_records_of(old self, end) }
+
+  @ratios = @ratios.interpolate(end.logs_for(@parts), fraction)
+  @records = zeros.combined(take @records, end.records)
+  self
 }
 
 // The Aitchison distance, which depends only on ratios. Applying the same change to both values
@@ -126,7 +177,7 @@ pub fn Composition.keep(self, names: [Str]) -> Composition fails Problem {
     every name: Text { result.has(name) == names.has(name) }
   }
 
-  claim if succeeds { result.has_ratios_of(self) }
+  claim if succeeds { result.has_ratios_of(self) and result.records == @records }
 
   kept = Parts(names)
   logs = names.map(name => i128(@log_of(name)))
@@ -140,7 +191,7 @@ pub fn Composition.drop(self, name: Str) -> Composition fails Problem {
     every other: Text { result.has(other) == (@has(other) and other != name) }
   }
 
-  claim if succeeds { result.has_ratios_of(self) }
+  claim if succeeds { result.has_ratios_of(self) and result.records == @records }
 
   var others = List.filled_by(@parts.size(), at => @parts.name_at(at))
   _ = others.remove(@parts.position(name))
@@ -165,5 +216,11 @@ pub spec fn Composition.has_ratios_of(self, other: Composition) -> Bool {
     every b: Text {
       if @has(a) and @has(b) { @gap(a, b) == other.gap(a, b) }
     }
+  }
+}
+
+pub spec fn Composition.has_records_of(self, a: Composition, b: Composition) -> Bool {
+  every record: Replacement {
+    @records.has(record) == (a.records.has(record) or b.records.has(record))
   }
 }

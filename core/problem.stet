@@ -6,6 +6,9 @@ pub type Problem =
   | unknown_part(Text)
   | bad_amount(Text)
   | zero_amount(Text)
+  | all_zero
+  | bad_policy
+  | no_room
   | unmatched_part(Text)
   | not_finite
   | negative_total
@@ -20,6 +23,10 @@ pub Problem is Shown {
       :bad_amount(name) => "the amount of \"{name}\" is negative or isn't a finite number"
       :zero_amount(name) =>
         "the amount of \"{name}\" is zero, and no replacement is declared for it"
+      :all_zero => "every amount is zero, so there's no whole to take shares of"
+      :bad_policy =>
+        "a zero's replacement has to be a finite amount above 0, or a share between 0 and 1"
+      :no_room => "the shares that replace zeros would take up the whole"
       :unmatched_part(name) => "the part \"{name}\" is in one whole and not in the other"
       :not_finite => "a number is infinite or NaN"
       :negative_total => "the total can't be negative"

@@ -71,3 +71,12 @@ pub fn plain_distance(a: [F64], b: [F64]) -> F64 {
 
   (total / F64(a.size)).sqrt()
 }
+
+// A sample in which the amount of b was zero.
+pub fn with_a_zero(sample: Str) -> Composition {
+  Composition.replacing_zeros(named([3.0, 0.0, 4.0]), :amount(1.0), sample)
+}
+
+pub fn recorded_samples(whole: Composition) -> List<Text> {
+  whole.replacements().map(record => record.sample)
+}
