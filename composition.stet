@@ -2,10 +2,13 @@
 
 pub module
 
+part averages
+
+import math
 import ./core/parts { Parts }
 import ./core/problem
 import ./core/ratios { Log, Ratios }
-import ./core/rounding
+import ./core/rounding { Weight }
 import ./core/zeros { Replacements }
 
 pub type Problem = problem.Problem

@@ -12,6 +12,8 @@ pub type Problem =
   | unmatched_part(Text)
   | not_finite
   | negative_total
+  | no_samples
+  | bad_weight(Int)
   | too_extreme
 
 pub Problem is Shown {
@@ -30,6 +32,8 @@ pub Problem is Shown {
       :unmatched_part(name) => "the part \"{name}\" is in one whole and not in the other"
       :not_finite => "a number is infinite or NaN"
       :negative_total => "the total can't be negative"
+      :no_samples => "there has to be at least one sample, with a weight above 0"
+      :bad_weight(at) => "the weight at index {at} is negative or isn't a finite number"
       :too_extreme => "one part would be more than 2^1000 times another"
     }
   }

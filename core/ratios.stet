@@ -84,6 +84,27 @@ pub fn Ratios.interpolate(self, others: [Log], fraction: F64) -> Ratios fails Pr
   Ratios.rescaled(logs)
 }
 
+// Returns the weighted mean of each column of logs. The sums are exact, so the order of the rows
+// makes no difference.
+pub fn Ratios.mean(rows: [List<Log>], weights: [Weight]) -> Ratios fails Problem {
+  require rows.size == weights.size, rows.size > 0, weights.sum() > 0
+  require every row in rows { row.size == rows[0].size and row.size > 0 }
+
+  claim succeeds and result.logs.size == rows[0].size
+
+  var sums = List.filled(rows[0].size, i128(0)), total = i128(0)
+  for index, row in rows {
+    invariant sums.size == rows[0].size and total == weights[..index].sum()
+    invariant every sum in sums { -widest_gap * total <= sum <= 0 }
+
+    weight = weights[index]
+    sums = List.filled_by(row.size, at => sums[at] + i128(row[at]) * weight)
+    total += weight
+  }
+
+  Ratios.rescaled(sums.map(sum => sum / total))
+}
+
 // Multiplies without turning `gap` into a float, which would lose its low bits. So a whole factor
 // gives exactly what repeated adding does.
 fn times(gap: Gap, factor: F64) -> i128 fails Problem {
@@ -130,13 +151,8 @@ pub fn Ratios.fractions(self) -> List<F64> {
 pub fn Ratios.weights(self) -> List<Weight> {
   claim result.size == @logs.size and result.has(heaviest)
 
-  @logs.map(log => weight_of_log(log))
-}
-
-fn weight_of_log(log: Log) -> Weight {
-  // The prover can't see that 2 to the power of 0 is 1.
-  if log == 0 { return heaviest }
-  (ratio_of_log(log) * F64(heaviest)).to_int(0, heaviest) else panic("no part exceeds the largest")
+  // The largest part is named apart, since the prover can't see that 2 to the power of 0 is 1.
+  @logs.map(log => if log == 0 { Weight(heaviest) } else { rounding.weight_of(ratio_of_log(log)) })
 }
 
 // Returns the log of `amount / reference`, which are both positive and finite.

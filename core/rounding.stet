@@ -8,6 +8,11 @@ pub type Weight = Int where 0 <= it <= heaviest
 // 37.5, would be settled by the rounding error in the shares' last digits.
 const remainder_steps = 1 << 30
 
+// Returns the weight for a fraction from 0 to 1.
+pub fn weight_of(fraction: F64) -> Weight {
+  (fraction * F64(heaviest)).to_int(0, heaviest) else panic("the fraction is from 0 to 1")
+}
+
 // Splits `total` in proportion to the weights. Each part's quota is rounded down, and the units
 // that are left go to the largest remainders. A tie goes to the larger part, and then the earlier.
 pub fn apportion(weights: [Weight], total: Int) -> List<Int> {

@@ -1,0 +1,52 @@
+// Averages of several samples.
+
+part of composition
+
+// The center of some samples: the geometric mean of each part, rescaled. The parts are in the order
+// of the first sample.
+pub fn mean(samples: [Composition]) -> Composition fails Problem {
+  mean_by(samples, List.filled(samples.size, Weight(1)))
+}
+
+// The same, with a weight for each sample, such as the number of people that it stands for.
+pub fn weighted_mean(samples: [(F64, Composition)]) -> Composition fails Problem {
+  weights = whole_weights(samples.map(((weight, _)) => weight))
+  mean_by(samples.map(((_, sample)) => sample), weights)
+}
+
+fn mean_by(samples: [Composition], weights: [Weight]) -> Composition fails Problem {
+  require samples.size == weights.size, samples.is_empty() or weights.sum() > 0
+
+  claim never (fails :too_extreme)
+  claim if succeeds {
+    every sample in samples { result.records.has_all(sample.records) }
+  }
+
+  first = samples.first() else fail :no_samples
+  var rows = List<List<Log>>(), records = first.records
+  for at, sample in samples {
+    invariant rows.size == at and every row in rows { row.size == first.parts.size() }
+    invariant every done in samples[..at] { records.has_all(done.records) }
+
+    rows.push(sample.logs_for(first.parts))
+    records = zeros.combined(records, sample.records)
+  }
+
+  Composition { parts: first.parts, ratios: Ratios.mean(rows, weights), records }
+}
+
+// Returns whole numbers in the same proportions, which add up to about 2^62.
+fn whole_weights(weights: [F64]) -> List<Weight> fails Problem {
+  if weights.find_where(weight => not (weight >= 0.0 and weight.is_finite())) is some(at) {
+    fail :bad_weight(at)
+  }
+
+  var largest = 0.0
+  for weight in weights { largest = max(largest, weight) }
+  if largest == 0.0 { fail :no_samples }
+
+  // Each is divided by the largest first, since their plain sum could overflow.
+  relative = weights.map(weight => weight / largest)
+  total = math.exact_sum(relative)
+  relative.map(weight => rounding.weight_of(weight / total))
+}
