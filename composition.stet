@@ -2,7 +2,7 @@
 
 pub module
 
-part averages
+part averages, trend
 
 import math
 import ./core/parts { Parts }

@@ -14,6 +14,7 @@ pub type Problem =
   | negative_total
   | no_samples
   | bad_weight(Int)
+  | too_few_times
   | too_extreme
 
 pub Problem is Shown {
@@ -34,6 +35,7 @@ pub Problem is Shown {
       :negative_total => "the total can't be negative"
       :no_samples => "there has to be at least one sample, with a weight above 0"
       :bad_weight(at) => "the weight at index {at} is negative or isn't a finite number"
+      :too_few_times => "a trend needs samples from at least two different times"
       :too_extreme => "one part would be more than 2^1000 times another"
     }
   }

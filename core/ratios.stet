@@ -47,6 +47,16 @@ pub fn Ratios.rescaled(logs: [i128]) -> Ratios fails Problem {
   Ratios { logs: logs.map(log => Log(log - top)) }
 }
 
+// Rescales logs that were worked out as floats. They have to be relative to one of the parts, or to
+// their mean, so that one which is too large to convert really is too extreme.
+pub fn Ratios.from_floats(logs: [F64]) -> Ratios fails Problem {
+  require logs.size > 0
+
+  claim if succeeds { result.logs.size == logs.size }
+
+  Ratios.rescaled(logs.map(log => i128(log.round().to_int() else fail Problem.too_extreme)))
+}
+
 // Multiplies each part by the matching one in `others`.
 pub fn Ratios.add(self, others: [Log]) -> Ratios fails Problem {
   require others.size == @logs.size
