@@ -2,9 +2,10 @@
 
 pub module
 
-part averages, trend
+part averages, basis, trend
 
 import math
+import ./core/partition { Groups, Partition }
 import ./core/parts { Parts }
 import ./core/problem
 import ./core/ratios { Log, Ratios }

@@ -15,6 +15,9 @@ pub type Problem =
   | no_samples
   | bad_weight(Int)
   | too_few_times
+  | empty_group(Int)
+  | crossing_contrast(Int)
+  | wrong_coordinate_count(Int)
   | too_extreme
 
 pub Problem is Shown {
@@ -36,6 +39,11 @@ pub Problem is Shown {
       :no_samples => "there has to be at least one sample, with a weight above 0"
       :bad_weight(at) => "the weight at index {at} is negative or isn't a finite number"
       :too_few_times => "a trend needs samples from at least two different times"
+      :empty_group(at) => "the contrast at index {at} has a group with no parts"
+      :crossing_contrast(at) =>
+        "the contrast at index {at} overlaps another, and neither is within one group of the other"
+      :wrong_coordinate_count(expected) =>
+        "the basis takes {expected.with_noun("coordinate", "coordinates")}"
       :too_extreme => "one part would be more than 2^1000 times another"
     }
   }

@@ -1,0 +1,141 @@
+import composition { Basis, Composition, Contrast, Coordinates }
+import ./helpers {
+  Count, WideSample, is_close, is_valid, matches, names, of, recorded_samples, with_a_zero,
+}
+
+// Each letter is a part.
+fn contrast(numerator: Str, denominator: Str) -> Contrast {
+  Contrast {
+    numerator: numerator.char_list().map(letter => "{letter}"),
+    denominator: denominator.char_list().map(letter => "{letter}"),
+  }
+}
+
+fn plain_balance(whole: Composition, of_groups: Contrast) -> F64 {
+  (r, s) = (F64(of_groups.numerator.size), F64(of_groups.denominator.size))
+  var gap = 0.0
+  for name in of_groups.numerator { gap += whole.share(name).ln() / r }
+  for name in of_groups.denominator { gap -= whole.share(name).ln() / s }
+  (r * s / (r + s)).sqrt() * gap
+}
+
+fn ordinary_distance(a: [F64], b: [F64]) -> F64 {
+  var total = 0.0
+  for at in 0..a.size { total += (a[at] - b[at]).powi(2) }
+  total.sqrt()
+}
+
+test "a coordinate contrasts the chosen groups" {
+  basis = Basis(["a", "b", "c"], [contrast("a", "b"), contrast("c", "ab")])
+  values = basis.coordinates(Composition([("c", 8.0), ("b", 4.0), ("a", 1.0)])).values
+  expect is_close(values[0], F64(0.5).sqrt() * F64(0.25).ln())
+  expect is_close(values[1], F64(2.0 / 3.0).sqrt() * F64(4.0).ln())
+}
+
+test "the chosen contrasts come first, and the rest are filled in" {
+  expect Basis(names[..5], [contrast("db", "e")]).contrasts()
+    == [contrast("bd", "e"), contrast("abde", "c"), contrast("a", "bde"), contrast("d", "b")]
+}
+
+// Each digit in base 3 puts one of four parts in the numerator, the denominator or neither.
+fn signs(code: Int) -> List<Int> { List.filled_by(4, at => code / Int(3).pow(at) % 3 - 1) }
+
+fn contrast_of(signs: [Int]) -> Contrast {
+  var groups = Contrast { numerator: [], denominator: [] }
+  for at, sign in signs {
+    if sign > 0 { groups.numerator.push(names[at]) }
+    if sign < 0 { groups.denominator.push(names[at]) }
+  }
+
+  groups
+}
+
+fn is_apart_or_within(inner: [Int], outer: [Int]) -> Bool {
+  var sides = Set<Int>()
+  for at, sign in inner {
+    if sign != 0 { sides.put(outer[at]) }
+  }
+
+  sides.size == 1
+}
+
+test "every choice of three contrasts among four parts is sound or is refused" {
+  (x, y) = (of([1.0, 20.0, 3.0, 0.5]), of([7.0, 2.0, 11.0, 5.0]))
+  all = List.filled_by(81, code => signs(code)).filter(row => row.has(1) and row.has(-1))
+  for code in 0..all.size.pow(3) {
+    rows = [all[code % 50], all[code / 50 % 50], all[code / 2500]]
+    fits = [(0, 1), (0, 2), (1, 2)].all(((i, j)) => {
+      is_apart_or_within(rows[i], rows[j]) or is_apart_or_within(rows[j], rows[i])
+    })
+
+    chosen = rows.map(row => contrast_of(row))
+    basis = Basis(names[..4], chosen) catch :crossing_contrast(_) {
+      expect not fits
+      continue
+    }
+
+    expect fits and basis.contrasts() == chosen
+    (u, v) = (basis.coordinates(x), basis.coordinates(y))
+    expect is_close(ordinary_distance(u.values, v.values), x.distance(y))
+    expect matches(basis.composition(u), [1.0, 20.0, 3.0, 0.5])
+  }
+}
+
+type Side = Int where -1 <= it <= 1
+
+test "any basis keeps shares and distances" (rows: List<[Side; 8]>, a: [Count; 8], b: [Count; 8]) {
+  var chosen = List<Contrast>()
+  for row in rows {
+    more = chosen + [contrast_of(row.map(side => Int(side)))]
+    _ = Basis(names, more) catch :crossing_contrast(_) | :empty_group(_) { continue }
+    chosen = more
+  }
+
+  basis = Basis(names, chosen)
+  expect basis.contrasts().size == 7 and basis.contrasts()[..chosen.size] == chosen
+
+  (x, y) = (of(a.map(count => F64(count))), of(b.map(count => F64(count))))
+  (u, v) = (basis.coordinates(x), basis.coordinates(y))
+  for at, groups in basis.contrasts() {
+    expect u.values[at].is_near(plain_balance(x, groups), 1e-13)
+    expect basis.coordinates(x.add(y)).values[at].is_near(u.values[at] + v.values[at], 1e-13)
+  }
+
+  expect ordinary_distance(u.values, v.values).is_near(x.distance(y), 1e-13)
+  expect matches(basis.composition(u), a.map(count => F64(count)))
+}
+
+test "extreme shares come back too" (sample: WideSample) {
+  basis = Basis(names[..4], [contrast("c", "abd")])
+  expect matches(basis.composition(basis.coordinates(sample.whole())), sample.amounts(), 1e-12)
+}
+
+test "any coordinates give valid shares or are refused" (values: [F64; 3]) {
+  basis = Basis(names[..4])
+  expect is_valid(basis.composition(Coordinates(values)) catch :too_extreme | :not_finite {
+    return
+  })
+}
+
+test "one part has no coordinates" {
+  expect Basis(["a"]).coordinates(of([5.0])).values.is_empty()
+  expect matches(Basis(["a"]).composition(Coordinates([])), [1.0])
+}
+
+test "the records travel with coordinates that are edited" {
+  basis = Basis(names[..3])
+  var coordinates = basis.coordinates(with_a_zero("Monday"))
+  coordinates.values[0] += 1.0
+  expect coordinates.replacements() == with_a_zero("Monday").replacements()
+  expect recorded_samples(basis.composition(coordinates)) == ["Monday"]
+}
+
+expect Basis([]) fails :no_parts
+expect Basis(names, [contrast("a", "")]) fails :empty_group(0)
+expect Basis(names, [contrast("a", "x")]) fails :unknown_part("x")
+expect Basis(names, [contrast("ab", "bc")]) fails :repeated_part("b")
+expect Basis(names, [contrast("a", "b"), contrast("b", "c")]) fails :crossing_contrast(1)
+expect Basis(["a", "b"]).coordinates(of([1.0])) fails :unmatched_part("b")
+expect Basis(["a", "b"]).composition(Coordinates([])) fails :wrong_coordinate_count(1)
+expect Basis(["a", "b"]).composition(Coordinates([F64.nan()])) fails :not_finite
+expect Basis(["a", "b"]).composition(Coordinates([each(491.0, -1.7e308)])) fails :too_extreme
