@@ -18,21 +18,17 @@ fn mean_by(samples: [Composition], weights: [Weight]) -> Composition fails Probl
   require samples.size == weights.size, samples.is_empty() or weights.sum() > 0
 
   claim never (fails :too_extreme)
-  claim if succeeds {
-    every sample in samples { result.records.has_all(sample.records) }
-  }
 
   first = samples.first() else fail :no_samples
-  var rows = List<List<Log>>(), records = first.records
+  var rows = List<List<Log>>(), all = History.empty()
   for at, sample in samples {
     invariant rows.size == at and every row in rows { row.size == first.parts.size() }
-    invariant every done in samples[..at] { records.has_all(done.records) }
 
     rows.push(sample.logs_for(first.parts))
-    records = zeros.combined(records, sample.records)
+    all = all.merged(sample.history)
   }
 
-  Composition { parts: first.parts, ratios: Ratios.mean(rows, weights), records }
+  Composition { parts: first.parts, ratios: Ratios.mean(rows, weights), history: all }
 }
 
 // Returns whole numbers in the same proportions, which add up to about 2^62.

@@ -11,14 +11,14 @@ pub type Basis { parts: Parts, tree: Partition }
   claim @tree.part_count == @parts.size()
 
 // The values may be changed or replaced. The records of replaced zeros travel with them.
-pub type Coordinates { pub values: List<F64>, records: Replacements }
+pub type Coordinates { pub values: List<F64>, history: History }
 
 pub fn Coordinates.new(values: [F64]) -> Coordinates {
-  Coordinates { values, records: Frozen.of(Set()) }
+  Coordinates { values, history: History.empty() }
 }
 
 // The zeros that were replaced in the shares that these coordinates came from.
-pub fn Coordinates.replacements(self) -> List<Replacement> { @records.keys() }
+pub fn Coordinates.replacements(self) -> List<Replacement> { @history.records() }
 
 // The first coordinates are the chosen contrasts, in the order given, and others are added to make
 // up n - 1. Any two contrasts have to have no part in common, or else one has to lie within a
@@ -47,18 +47,18 @@ pub fn Basis.contrasts(self) -> List<Contrast> {
 }
 
 pub fn Basis.coordinates(self, whole: Composition) -> Coordinates fails Problem {
-  claim if succeeds { result.records == whole.records }
+  claim if succeeds { identical(result.history, whole.history) }
 
-  Coordinates { values: @tree.balances(whole.logs_for(@parts)), records: whole.records }
+  Coordinates { values: @tree.balances(whole.logs_for(@parts)), history: whole.history }
 }
 
 // The shares that have these coordinates, with their parts in the order of the basis.
 pub fn Basis.composition(self, coordinates: Coordinates) -> Composition fails Problem {
-  claim if succeeds { result.records == coordinates.records }
+  claim if succeeds { identical(result.history, coordinates.history) }
 
   expected = @parts.size() - 1
   if coordinates.values.size != expected { fail :wrong_coordinate_count(expected) }
   if coordinates.values.any(value => not value.is_finite()) { fail :not_finite }
   logs = @tree.logs(coordinates.values)
-  Composition { parts: @parts, ratios: Ratios.from_floats(logs), records: coordinates.records }
+  Composition { parts: @parts, ratios: Ratios.from_floats(logs), history: coordinates.history }
 }

@@ -5,20 +5,21 @@ pub module
 part averages, basis, trend
 
 import math
+import ./core/history { History }
 import ./core/partition { Groups, Partition }
 import ./core/parts { Parts }
 import ./core/problem
 import ./core/ratios { Log, Ratios }
 import ./core/rounding { Weight }
-import ./core/zeros { Replacements }
+import ./core/zeros
 
 pub type Problem = problem.Problem
 pub type ZeroPolicy = zeros.ZeroPolicy
-pub type Replacement = zeros.Replacement
-pub type Unit = zeros.Unit
+pub type Replacement = history.Replacement
+pub type Unit = history.Unit
 
 // Named shares of a whole. Each is positive, and together they add up to 1.
-pub type Composition { parts: Parts, ratios: Ratios, records: Replacements }
+pub type Composition { parts: Parts, ratios: Ratios, history: History }
   claim @ratios.logs.size == @parts.size()
 
 // Turns amounts in any unit into shares, as in `Composition([("rent", 900.0), ("food", 300.0)])`.
@@ -30,43 +31,30 @@ pub fn Composition.new(amounts: [(Str, F64)]) -> Composition fails Problem {
 }
 
 // The same, but replaces zeros as the policy says. Each replacement is recorded under `sample`,
-// which should tell this sample from the others that it will be combined with.
+// which says where the amounts came from.
 pub fn Composition.replacing_zeros(
   amounts: [(Str, F64)],
   policy: ZeroPolicy,
   sample: Str,
 ) -> Composition fails Problem {
-  // A zero gets in only if the policy covers it, and then there's a record of it.
   claim if succeeds {
-    every (part, amount) in amounts {
-      if amount == 0.0 {
-        policy.substitute(part) is some((unit, value)) and any record in result.records.value {
-          record.sample == sample
-            and record.part == part
-            and record.unit == unit
-            and record.value_bits == value.bits()
-        }
-      }
-    }
-  }
-
-  // Nothing else is recorded.
-  claim if succeeds {
-    every record in result.records.value {
-      any (part, amount) in amounts { part == record.part and amount == 0.0 }
-    }
+    zeros.are_records_of(result.history.own_records(), amounts, policy, sample)
   }
 
   parts = Parts(amounts.map(((name, _)) => name))
   records = zeros.replacements_for(amounts, policy, sample)
-  Composition { parts, ratios: zeros.ratios_of(amounts, records), records }
+  Composition {
+    parts,
+    ratios: zeros.ratios_of(amounts, records),
+    history: History.of_sample(amounts, records),
+  }
 }
 
 // Equal shares. Adding them to another value changes nothing.
 pub fn Composition.even(names: [Str]) -> Composition fails Problem {
   parts = Parts(names)
   logs = List.filled(names.size, i128(0))
-  Composition { parts, ratios: Ratios.rescaled(logs), records: Frozen.of(Set()) }
+  Composition { parts, ratios: Ratios.rescaled(logs), history: History.empty() }
 }
 
 // The parts' names, in the order in which they were given.
@@ -119,12 +107,9 @@ pub Composition is Shown {
   }
 }
 
-// The zeros that were replaced in this value, and in all those that it was computed from.
-pub fn Composition.replacements(self) -> List<Replacement> {
-  claim every record: Replacement { result.has(record) == @records.has(record) }
-
-  @records.keys()
-}
+// The zeros that were replaced in this value, and in all those that it was computed from, in order
+// of their samples' names. A sample that was used several times is listed once.
+pub fn Composition.replacements(self) -> List<Replacement> { @history.records() }
 
 // Whether the two have the same parts, in any order, with exactly the same shares.
 pub fn Composition.has_same_shares(self, other: Composition) -> Bool {
@@ -132,40 +117,30 @@ pub fn Composition.has_same_shares(self, other: Composition) -> Bool {
 }
 
 // Applies a change, by multiplying the parts that have the same name and rescaling.
-pub fn Composition.add(take self, change: Composition) -> Composition fails Problem {
-  claim if succeeds { result.has_records_of(old self, change) }
-
-  @ratios = @ratios.add(change.logs_for(@parts))
-  @records = zeros.combined(take @records, change.records)
-  self
+pub fn Composition.add(self, change: Composition) -> Composition fails Problem {
+  moved = @ratios.add(change.logs_for(@parts))
+  Composition { ..self, ratios: moved, history: @history.merged(change.history) }
 }
 
 // Undoes `add`, exactly. `after.subtract(before)` is the change that leads from one to the other.
-pub fn Composition.subtract(take self, change: Composition) -> Composition fails Problem {
-  claim if succeeds { result.has_records_of(old self, change) }
-
-  @ratios = @ratios.subtract(change.logs_for(@parts))
-  @records = zeros.combined(take @records, change.records)
-  self
+pub fn Composition.subtract(self, change: Composition) -> Composition fails Problem {
+  moved = @ratios.subtract(change.logs_for(@parts))
+  Composition { ..self, ratios: moved, history: @history.merged(change.history) }
 }
 
 // Raises each part to a power and rescales. A factor of 2 applies a change twice, 0.5 applies half
 // of it, and -1 reverses it.
 pub fn Composition.scale(self, factor: F64) -> Composition fails Problem {
-  claim if succeeds { result.records == @records }
+  claim if succeeds { identical(result.history, @history) }
 
   Composition { ..self, ratios: @ratios.scale(factor) }
 }
 
 // Returns the shares that are a fraction of the way to `end`. A fraction of 0 gives exactly these
 // shares and 1 gives exactly `end`'s. Outside that range, the same line is extended.
-pub fn Composition.interpolate(take self, end: Composition, fraction: F64) -> Composition
-    fails Problem {
-  claim if succeeds { result.has_records_of(old self, end) }
-
-  @ratios = @ratios.interpolate(end.logs_for(@parts), fraction)
-  @records = zeros.combined(take @records, end.records)
-  self
+pub fn Composition.interpolate(self, end: Composition, fraction: F64) -> Composition fails Problem {
+  moved = @ratios.interpolate(end.logs_for(@parts), fraction)
+  Composition { ..self, ratios: moved, history: @history.merged(end.history) }
 }
 
 // The Aitchison distance, which depends only on ratios. Applying the same change to both values
@@ -181,7 +156,9 @@ pub fn Composition.keep(self, names: [Str]) -> Composition fails Problem {
     every name: Text { result.has(name) == names.has(name) }
   }
 
-  claim if succeeds { result.has_ratios_of(self) and result.records == @records }
+  claim if succeeds {
+    result.has_ratios_of(self) and identical(result.history, @history)
+  }
 
   kept = Parts(names)
   logs = names.map(name => i128(@log_of(name)))
@@ -195,7 +172,9 @@ pub fn Composition.drop(self, name: Str) -> Composition fails Problem {
     every other: Text { result.has(other) == (@has(other) and other != name) }
   }
 
-  claim if succeeds { result.has_ratios_of(self) and result.records == @records }
+  claim if succeeds {
+    result.has_ratios_of(self) and identical(result.history, @history)
+  }
 
   var others = List.filled_by(@parts.size(), at => @parts.name_at(at))
   _ = others.remove(@parts.position(name))
@@ -220,11 +199,5 @@ pub spec fn Composition.has_ratios_of(self, other: Composition) -> Bool {
     every b: Text {
       if @has(a) and @has(b) { @gap(a, b) == other.gap(a, b) }
     }
-  }
-}
-
-pub spec fn Composition.has_records_of(self, a: Composition, b: Composition) -> Bool {
-  every record: Replacement {
-    @records.has(record) == (a.records.has(record) or b.records.has(record))
   }
 }

@@ -14,10 +14,6 @@ type TimeAxis { middle: F64, reach: F64 }
 // Finds the line with the least sum of squared distances to the samples. Each has a time, in any
 // unit. They may come in any order, and several may have the same time.
 pub fn Trend.fit(samples: [(F64, Composition)]) -> Trend fails Problem {
-  claim if succeeds {
-    every (_, sample) in samples { result.center.records.has_all(sample.records) }
-  }
-
   axis = TimeAxis.spanning(samples.map(((time, _)) => time))
   offsets = samples.map(((time, _)) => axis.offset(time))
   center_offset = math.exact_sum(offsets) / F64(offsets.size)
@@ -39,7 +35,7 @@ pub fn Trend.fit(samples: [(F64, Composition)]) -> Trend fails Problem {
 
 // The shares on the line at a time, which may be before or after the samples.
 pub fn Trend.at(self, time: F64) -> Composition fails Problem {
-  claim if succeeds { result.records == @center.records }
+  claim if succeeds { identical(result.history, @center.history) }
 
   if not time.is_finite() { fail :not_finite }
   gains = @gains(@axis.offset(time) - @center_offset)
@@ -49,7 +45,7 @@ pub fn Trend.at(self, time: F64) -> Composition fails Problem {
 
 // The change that the line makes in a length of time, to pass to `add` or to read as ratios.
 pub fn Trend.change_over(self, duration: F64) -> Composition fails Problem {
-  claim if succeeds { result.records == @center.records }
+  claim if succeeds { identical(result.history, @center.history) }
 
   if not duration.is_finite() { fail :not_finite }
   Composition { ..@center, ratios: Ratios.from_floats(@gains(duration / @axis.reach)) }

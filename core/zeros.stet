@@ -1,6 +1,7 @@
 // Reads amounts, and replaces their zeros as a policy says.
 
 import math
+import ./history { Replacement, Unit }
 import ./problem { Problem }
 import ./ratios { Ratios, log_of_ratio }
 
@@ -14,56 +15,44 @@ pub type ZeroPolicy =
   // Each zero becomes this share of the whole, and the other parts shrink to make room.
   | share(F64)
 
-pub type Unit = amount | share
-
-// The record of one zero that was replaced. It holds a float's bits, as a Set can't hold a float.
-pub type Replacement {
-  pub readonly sample: Text,
-  pub readonly part: Text,
-  pub readonly unit: Unit,
-  pub readonly value_bits: u64,
-}
-
-// The amount or the share that the zero became.
-pub fn Replacement.value(self) -> F64 { F64.from_bits(@value_bits) }
-
-pub Replacement is Shown {
-  fn text(self) -> Text {
-    "{@sample}: the {@unit.name} of {@part} was 0, and is taken as {@value()}"
+// Whether there's one record for each zero and for nothing else, with what the policy declares.
+pub spec fn are_records_of(
+  records: [Replacement],
+  amounts: [(Str, F64)],
+  policy: ZeroPolicy,
+  sample: Str,
+) -> Bool {
+  zeros = amounts.filter(((_, amount)) => amount == 0.0)
+  records.size == zeros.size and every at, record in records {
+    record.sample == sample
+      and record.part == zeros[at].0
+      and identical(policy.substitute(record.part), some((record.unit, record.value)))
   }
-}
-
-// A set, so that a sample that's used many times in a calculation has its records listed once.
-pub type Replacements = Frozen<Set<Replacement>>
-
-pub fn combined(take first: Replacements, second: Replacements) -> Replacements {
-  claim every record: Replacement {
-    result.has(record) == ((old first).has(record) or second.has(record))
-  }
-
-  if not first.has_all(second) { first.edit_value(records => records.add_all(second)) }
-  first
 }
 
 // Checks the amounts, and returns a record for each zero among them.
-pub fn replacements_for(amounts: [(Str, F64)], policy: ZeroPolicy, sample: Str) -> Replacements
+pub fn replacements_for(amounts: [(Str, F64)], policy: ZeroPolicy, sample: Str) -> List<Replacement>
     fails Problem {
+  claim if succeeds { are_records_of(result, amounts, policy, sample) }
+
   if not policy.is_valid() { fail :bad_policy }
-  var records = Set<Replacement>()
-  for (part, amount) in amounts {
+  var records = List<Replacement>()
+  for at, (part, amount) in amounts {
+    invariant are_records_of(records, amounts[..at], policy, sample)
+
     if not (amount >= 0.0 and amount.is_finite()) { fail :bad_amount(part) }
     if amount == 0.0 {
       (unit, value) = policy.substitute(part) else fail :zero_amount(part)
-      records.put(Replacement { sample, part, unit, value_bits: value.bits() })
+      records.push(Replacement { sample, part, unit, value })
     }
   }
 
-  Frozen.of(records)
+  records
 }
 
 // Returns the ratios among amounts that `replacements_for` has accepted. A zero's value is read
 // from its record, so what's recorded is what's used.
-pub fn ratios_of(amounts: [(Str, F64)], records: Replacements) -> Ratios fails Problem {
+pub fn ratios_of(amounts: [(Str, F64)], records: [Replacement]) -> Ratios fails Problem {
   claim if succeeds { result.logs.size == amounts.size }
 
   var largest = 0.0
@@ -71,9 +60,9 @@ pub fn ratios_of(amounts: [(Str, F64)], records: Replacements) -> Ratios fails P
   if largest == 0.0 { fail :all_zero }
 
   var by_part = Map<Text, Replacement>(), reserved = math.ExactSum.new()
-  for record in records.value {
+  for record in records {
     by_part[record.part] = record
-    if record.unit is :share { reserved.add(record.value()) }
+    if record.unit is :share { reserved.add(record.value) }
   }
 
   room = 1.0 - reserved.value()
@@ -85,8 +74,8 @@ pub fn ratios_of(amounts: [(Str, F64)], records: Replacements) -> Ratios fails P
     if amount > 0.0 { return log_of_ratio(amount, largest) }
     record = by_part.get(part) else panic("each zero has a record")
     match record.unit {
-      :amount => log_of_ratio(record.value(), largest)
-      :share => log_of_ratio(record.value(), 1.0) + log_of_whole
+      :amount => log_of_ratio(record.value, largest)
+      :share => log_of_ratio(record.value, 1.0) + log_of_whole
     }
   }))
 }

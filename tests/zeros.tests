@@ -22,7 +22,7 @@ test "each part can have an amount of its own" {
   limits = ZeroPolicy.amount_by_part(Map.of_pairs([("a", 0.25), ("b", 0.5), ("c", 0.125)]))
   soil = replacing([0.0, 9.0, 0.0], limits)
   expect matches(soil, [0.25, 9.0, 0.125])
-  expect soil.replacements().map(record => record.value()) == [0.25, 0.125]
+  expect soil.replacements().map(record => record.value) == [0.25, 0.125]
   expect replacing([1.0, 1.0, 1.0, 0.0], limits) fails :zero_amount("d")
 }
 
@@ -68,8 +68,38 @@ expect replacing([1.0], :amount_by_part(Map.of_pairs([("a", 0.0)]))) fails :bad_
 test "the records follow a sample into whatever is computed from it" {
   (monday, tuesday) = (with_a_zero("Monday"), with_a_zero("Tuesday"))
   expect recorded_samples(monday.add(tuesday)) == ["Monday", "Tuesday"]
-  expect recorded_samples(tuesday.subtract(monday)) == ["Tuesday", "Monday"]
+  expect recorded_samples(tuesday.subtract(monday)) == ["Monday", "Tuesday"]
   expect recorded_samples(of([1.0, 2.0, 3.0]).interpolate(monday, 0.5)) == ["Monday"]
   expect recorded_samples(monday.scale(2.0).drop("b")) == ["Monday"]
   expect recorded_samples(monday.add(monday)) == ["Monday"]
+}
+
+test "two samples with one name each keep their records" {
+  expect replacing([1.0, 0.0], :amount(0.5))
+      .add(replacing([2.0, 0.0], :amount(0.5)))
+      .replacements().size
+    == 2
+  expect replacing([1.0, 0.0], :amount(0.5))
+      .add(replacing([1.0, 0.0], :share(0.5)))
+      .replacements().size
+    == 2
+}
+
+type Slot = Int where 0 <= it < 12
+
+test "however values are combined, no record is lost or repeated" (steps: List<(Slot, Slot)>) {
+  var wholes = List.filled_by(12, at => with_a_zero("day {at}"))
+  var model = List.filled_by(12, at => Set.of([Text("day {at}")]))
+  for (to, from) in steps {
+    wholes[to] = wholes[to].interpolate(wholes[from], 0.5)
+    model[to] = model[to].union(model[from])
+    expect recorded_samples(wholes[to]) == model[to].keys().sorted()
+  }
+}
+
+test "large histories that overlap are merged" {
+  days = List.filled_by(900, at => "day {at.zero_pad(3)}")
+  samples = days.map(day => with_a_zero(day))
+  (early, late) = (composition.mean(samples[..600]), composition.mean(samples[300..].reversed()))
+  expect recorded_samples(late.subtract(early)) == days
 }

@@ -1,0 +1,60 @@
+// Runs each call on a whole with very many parts, and on very many samples that each had a zero.
+// Anything that took time in proportion to the square of either would never finish.
+
+import composition { Basis, Composition, Contrast, Trend }
+
+const count = 300_000
+
+fn check<E>(what: Str, is_right: fn() -> Bool fails E) fails E {
+  start = Clock.monotonic()
+  if not is_right() { panic("wrong answer: {what}") }
+  Console.print("{what}: {(Clock.monotonic() - start).ms()} ms")
+}
+
+fn many_parts() {
+  names = List.filled_by(count, at => "part {at}")
+  amounts = List.filled_by(count, at => (names[at][..], F64(at % 1000)))
+  whole = Composition.replacing_zeros(amounts, :amount(0.5), sample: "wide")
+  even = Composition.even(names.reversed())
+
+  check("add", () => whole.add(whole).subtract(whole).has_same_shares(whole))
+  check("interpolate", () => whole.interpolate(even, 0.5).distance(whole.scale(0.5)) < 1e-9)
+  check("drop", () => whole.drop("part 7").ratio("part 6", "part 3") == 2.0)
+  check("round", () => whole.round(1_000_000).sum(((_, units)) => units) == 1_000_000)
+  check("coordinates", () => {
+    basis = Basis(names, [Contrast { numerator: names[..1000], denominator: names[1000..] }])
+    back = basis.composition(basis.coordinates(whole))
+    basis.contrasts().size == count - 1 and back.distance(whole) < 1e-9
+  })
+}
+
+fn many_samples() {
+  samples = List.filled_by(count, at => {
+    amounts = [("a", 1.0), ("b", (F64(at) / F64(count)).exp2()), ("c", 0.0)]
+    (F64(at), Composition.replacing_zeros(amounts, :amount(0.5), sample: "day {at}"))
+  })
+
+  check("mean", () => {
+    center = composition.mean(samples.map(((_, sample)) => sample))
+    center.replacements().size == count and center.ratio("b", "a").is_near(1.41421, 1e-5)
+  })
+
+  check("trend", () => Trend.fit(samples).at(F64(3 * count)).ratio("b", "a").is_near(8.0, 1e-9))
+  check("moving average", () => {
+    var average = samples[0].1
+    for (_, sample) in samples { average = average.interpolate(sample, 0.1) }
+    average.replacements().size == count
+  })
+
+  check("changes from the mean", () => {
+    center = composition.mean(samples.map(((_, sample)) => sample))
+    changes = samples.map(((_, sample)) => sample.subtract(center))
+    average = composition.mean(changes)
+    average.ratio("b", "a").is_near(1.0, 1e-12) and average.replacements().size == count
+  })
+}
+
+fn main() {
+  many_parts()
+  many_samples()
+}
