@@ -5,6 +5,8 @@ part of composition
 // The center of some samples: the geometric mean of each part, rescaled. The parts are in the order
 // of the first sample.
 pub fn mean(samples: [Composition]) -> Composition fails Problem {
+  claim succeeds == (samples.size > 0 and samples.all(sample => samples[0].has_parts_of(sample)))
+
   mean_by(samples, List.filled(samples.size, Weight(1)))
 }
 
@@ -18,6 +20,7 @@ fn mean_by(samples: [Composition], weights: [Weight]) -> Composition fails Probl
   require samples.size == weights.size, samples.is_empty() or weights.sum() > 0
 
   claim never (fails :too_extreme)
+  claim succeeds == (samples.size > 0 and samples.all(sample => samples[0].has_parts_of(sample)))
 
   first = samples.first() else fail :no_samples
   var rows = List<List<Log>>(), all = History.empty()

@@ -113,17 +113,41 @@ pub fn Composition.replacements(self) -> List<Replacement> { @history.records() 
 
 // Whether the two have the same parts, in any order, with exactly the same shares.
 pub fn Composition.has_same_shares(self, other: Composition) -> Bool {
+  claim if result { @has_parts_of(other) and @has_ratios_of(other) }
+
   @ratios.logs == (other.logs_for(@parts) catch _ { return false })
 }
 
 // Applies a change, by multiplying the parts that have the same name and rescaling.
 pub fn Composition.add(self, change: Composition) -> Composition fails Problem {
+  claim succeeds
+    == (@has_parts_of(change) and every a in @parts.names.value {
+      every b in @parts.names.value { @gap(a, b) + change.gap(a, b) <= ratios.widest_gap }
+    })
+
+  claim if succeeds {
+    result.has_parts_of(self) and every a in @parts.names.value {
+      every b in @parts.names.value { result.gap(a, b) == @gap(a, b) + change.gap(a, b) }
+    }
+  }
+
   moved = @ratios.add(change.logs_for(@parts))
   Composition { ..self, ratios: moved, history: @history.merged(change.history) }
 }
 
 // Undoes `add`, exactly. `after.subtract(before)` is the change that leads from one to the other.
 pub fn Composition.subtract(self, change: Composition) -> Composition fails Problem {
+  claim succeeds
+    == (@has_parts_of(change) and every a in @parts.names.value {
+      every b in @parts.names.value { @gap(a, b) - change.gap(a, b) <= ratios.widest_gap }
+    })
+
+  claim if succeeds {
+    result.has_parts_of(self) and every a in @parts.names.value {
+      every b in @parts.names.value { result.gap(a, b) == @gap(a, b) - change.gap(a, b) }
+    }
+  }
+
   moved = @ratios.subtract(change.logs_for(@parts))
   Composition { ..self, ratios: moved, history: @history.merged(change.history) }
 }
@@ -139,6 +163,8 @@ pub fn Composition.scale(self, factor: F64) -> Composition fails Problem {
 // Returns the shares that are a fraction of the way to `end`. A fraction of 0 gives exactly these
 // shares and 1 gives exactly `end`'s. Outside that range, the same line is extended.
 pub fn Composition.interpolate(self, end: Composition, fraction: F64) -> Composition fails Problem {
+  claim if 0.0 <= fraction <= 1.0 { succeeds == @has_parts_of(end) }
+
   moved = @ratios.interpolate(end.logs_for(@parts), fraction)
   Composition { ..self, ratios: moved, history: @history.merged(end.history) }
 }
@@ -183,15 +209,25 @@ pub fn Composition.drop(self, name: Str) -> Composition fails Problem {
 
 // Returns the logs in the order of `parts`, which have to be the same parts.
 fn Composition.logs_for(self, parts: Parts) -> List<Log> fails Problem {
+  claim succeeds == (parts.size() == @parts.size() and @parts.names.has_all(parts.names))
+  claim if succeeds {
+    result.size == parts.size() and every at, log in result { log == @log_named(parts.name_at(at)) }
+  }
+
   parts.positions_in(@parts).map(position => @ratios.logs[position])
 }
 
 fn Composition.log_of(self, name: Str) -> Log fails Problem { @ratios.logs[@parts.position(name)] }
 
+pub spec fn Composition.log_named(self, name: Str) -> Int {
+  @ratios.logs[@parts.names.position(name) else 0]
+}
+
 // The log of the ratio between two parts, which is all that `ratio` depends on.
-pub spec fn Composition.gap(self, a: Str, b: Str) -> Int {
-  (i, j) = (@parts.names.position(a) else 0, @parts.names.position(b) else 0)
-  @ratios.logs[i] - @ratios.logs[j]
+pub spec fn Composition.gap(self, a: Str, b: Str) -> Int { @log_named(a) - @log_named(b) }
+
+pub spec fn Composition.has_parts_of(self, other: Composition) -> Bool {
+  @parts.size() == other.parts.size() and other.parts.names.has_all(@parts.names)
 }
 
 pub spec fn Composition.has_ratios_of(self, other: Composition) -> Bool {

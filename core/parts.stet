@@ -37,6 +37,7 @@ pub fn Parts.position(self, name: Str) -> Size fails Problem {
 
 // Returns where each of these parts is in `other`, which has to have the same names in any order.
 pub fn Parts.positions_in(self, other: Parts) -> List<Size> fails Problem {
+  claim succeeds == (@size() == other.size() and other.names.has_all(@names))
   claim if succeeds {
     result.size == @size() and every at, position in result {
       position < other.size() and other.name_at(position) == @name_at(at)
