@@ -51,8 +51,9 @@ test "any total is met, and a larger part never shows as less" (sample: WideSamp
 
   expect counts.sum() == total
   for i, share in helpers.closed(amounts) {
+    // A share is known to 15 digits, and to no finer than 2^-62 of the whole.
     quota = share * F64(total)
-    expect F64(counts[i]).is_near(quota, 1.0 + quota * 2e-15)
+    expect F64(counts[i]).is_near(quota, 1.0 + quota * 2e-15 + F64(total).ldexp(-62))
     for j in 0..4 {
       if amounts[i] > amounts[j] { expect counts[i] >= counts[j] }
     }
@@ -63,4 +64,10 @@ test "there may be far more parts than units" {
   names = List.filled_by(5000, at => "part {at}")
   counts = Composition.even(names.map(name => name[..])).round(100).map(((_, count)) => count)
   expect counts == List.filled(100, 1) + List.filled(4900, 0)
+}
+
+test "a total that's finer than the shares' precision is still met" {
+  total = 3_799_696_555_585_570_694
+  counts = rounded([1.00002, 1.00002, 4.00008, F64(1.00001).ldexp(-32)], total)
+  expect counts.sum() == total and (counts[3] - 147_446_158).abs() <= 1
 }
