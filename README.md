@@ -83,13 +83,13 @@ every call that returns:
 - `add` multiplies, and `subtract` divides, the ratios of parts that have the same names. They fail
   only if the names differ or the result is too extreme, and each undoes the other exactly.
 - `mean`, and `interpolate` from 0 to 1, always have an answer for samples that have the same parts.
-- No stored ratio is ever beyond 2^1000.
 
 ## What's only tested
 
 Whatever is worked out in floats is compared with the textbook formulas, on generated inputs: turning
 amounts into ratios and back into positive shares (to about 15 digits), the values of means, scaling,
-interpolation, distances, trends and coordinates. So is the choice of which parts are rounded up.
-test/large.stet runs the main calls on 300,000 parts and on 300,000 samples.
+interpolation, distances, trends and coordinates. So are the choice of which parts are rounded up,
+and the printed percentages. test/large.stet runs the main calls on 300,000 parts and on 300,000 samples.
 
-Indexes and overflow are checked at run time where the compiler hasn't ruled them out.
+The limit of 2^1000 is checked on every call that makes new shares. Indexes and overflow are checked
+at run time where the compiler hasn't ruled them out.
