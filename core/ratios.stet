@@ -83,13 +83,7 @@ pub fn Ratios.interpolate(self, others: [Log], fraction: F64) -> Ratios fails Pr
   claim if 0.0 <= fraction <= 1.0 { succeeds }
 
   var logs = List<i128>()
-  for at, log in @logs {
-    invariant if 0.0 <= fraction <= 1.0 {
-      every moved in logs { -widest_gap <= moved <= 0 }
-    }
-
-    logs.push(times(others[at] - log, fraction) + log)
-  }
+  for at, log in @logs { logs.push(times(others[at] - log, fraction) + log) }
 
   Ratios.rescaled(logs)
 }

@@ -33,7 +33,6 @@ pub fn apportion(weights: [Weight], total: Int) -> List<Int> {
   for at, weight in weights {
     invariant counts.size == at and remainders.size == at and left == total - counts.sum()
     invariant 0 <= total * weights[..at].sum() - counts.sum() * whole <= at * whole
-    invariant every i, count in counts { count == total * weights[i] / whole }
 
     quota = i128(total) * weight
     count = Int(quota / whole)

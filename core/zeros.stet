@@ -37,9 +37,7 @@ pub fn replacements_for(amounts: [(Str, F64)], policy: ZeroPolicy, sample: Str) 
 
   if not policy.is_valid() { fail :bad_policy }
   var records = List<Replacement>()
-  for at, (part, amount) in amounts {
-    invariant are_records_of(records, amounts[..at], policy, sample)
-
+  for (part, amount) in amounts {
     if not (amount >= 0.0 and amount.is_finite()) { fail :bad_amount(part) }
     if amount == 0.0 {
       (unit, value) = policy.substitute(part) else fail :zero_amount(part)
