@@ -95,7 +95,7 @@ pub fn Composition.round(self, total: Int) -> List<(Text, Int)> fails Problem {
   }
 
   if total < 0 { fail :negative_total }
-  counts = rounding.apportion(@ratios.weights(), total)
+  counts = rounding.apportion(@ratios.weights(), @ratios.logs, total)
   List.filled_by(counts.size, at => (Text(@parts.name_at(at)), counts[at]))
 }
 

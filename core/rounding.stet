@@ -1,5 +1,7 @@
 // Rounds shares to whole numbers that add up to a total, by the largest remainder method.
 
+import ./ratios { Log }
+
 pub const heaviest = 1 << 62
 
 pub type Weight = Int where 0 <= it <= heaviest
@@ -15,8 +17,9 @@ pub fn weight_of(fraction: F64) -> Weight {
 
 // Splits `total` in proportion to the weights. Each part's quota is rounded down, and the units
 // that are left go to the largest remainders. A tie goes to the larger part, and then the earlier.
-pub fn apportion(weights: [Weight], total: Int) -> List<Int> {
-  require total >= 0, weights.has(heaviest)
+// The logs say which is the larger, since two tiny parts can differ and have the same weight.
+pub fn apportion(weights: [Weight], logs: [Log], total: Int) -> List<Int> {
+  require total >= 0, weights.has(heaviest), logs.size == weights.size
 
   claim result.size == weights.size and result.sum() == total
   claim every at, count in result { count >= 0 and is_near_quota(count, weights, at, total) }
@@ -42,7 +45,7 @@ pub fn apportion(weights: [Weight], total: Int) -> List<Int> {
   }
 
   var order = List.filled_by(weights.size, at => at)
-  order.sort_by(at => (-remainders[at], -weights[at]))
+  order.sort_by(at => (-remainders[at], -logs[at]))
 
   spec floors = counts
   for rank in 0..left {

@@ -71,3 +71,8 @@ test "a total that's finer than the shares' precision is still met" {
   counts = rounded([1.00002, 1.00002, 4.00008, F64(1.00001).ldexp(-32)], total)
   expect counts.sum() == total and (counts[3] - 147_446_158).abs() <= 1
 }
+
+test "a tie between two tiny parts goes to the larger" {
+  amounts = [32.00032, 2.00002, 32.00064, F64(1.00001).ldexp(58)]
+  expect rounded(amounts, 2_941_126_289_915_904)[..3] == [0, 0, 1]
+}
