@@ -89,7 +89,7 @@ every call that returns:
 Whatever is worked out in floats is compared with the textbook formulas, on generated inputs: turning
 amounts into ratios and back into positive shares (to about 15 digits), the values of means, scaling,
 interpolation, distances, trends and coordinates. So are the choice of which parts are rounded up,
-and the printed percentages. test/large.stet runs the main calls on 300,000 parts and on 300,000 samples.
+and the printed percentages. test/large.stet runs the main calls on 100,000 parts and on 100,000 samples.
 
 The limit of 2^1000 is checked on every call that makes new shares. Indexes and overflow are checked
 at run time where the compiler hasn't ruled them out.

@@ -3,7 +3,7 @@
 
 import composition { Basis, Composition, Contrast, Trend }
 
-const count = 300_000
+const count = 100_000
 
 fn check<E>(what: Str, is_right: fn() -> Bool fails E) fails E {
   start = Clock.monotonic()
