@@ -38,7 +38,7 @@ pub fn Composition.replacing_zeros(
   sample: Str,
 ) -> Composition fails Problem {
   claim if succeeds {
-    zeros.are_records_of(result.history.own_records(), amounts, policy, sample)
+    zeros.are_records_of(result.replacements(), amounts, policy, sample)
   }
 
   parts = Parts(amounts.map(((name, _)) => name))

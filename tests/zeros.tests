@@ -103,3 +103,18 @@ test "large histories that overlap are merged" {
   (early, late) = (composition.mean(samples[..600]), composition.mean(samples[300..].reversed()))
   expect recorded_samples(late.subtract(early)) == days
 }
+
+test "samples are told apart by any one of their names, amounts and replacements" {
+  samples = [
+    Composition.replacing_zeros([("b", 0.0), ("ab", 1.0)], :amount(0.5), sample: "xa"),
+    Composition.replacing_zeros([("b", 1.0), ("ab", 0.0)], :amount(0.5), sample: "x"),
+    Composition.replacing_zeros([("b", 0.0), ("ab", 1.0)], :amount(0.5), sample: "x"),
+    Composition.replacing_zeros([("b", 0.0), ("ab", 2.0)], :amount(0.5), sample: "x"),
+    Composition.replacing_zeros([("b", 0.0), ("ab", 1.0)], :amount(0.25), sample: "x"),
+    Composition.replacing_zeros([("b", 0.0), ("ab", 1.0)], :share(0.5), sample: "x"),
+  ]
+
+  listed = composition.mean(samples[..] + samples).replacements()
+  expect listed.size == samples.size
+  for sample in samples { expect listed.has(sample.replacements()[0]) }
+}
