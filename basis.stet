@@ -18,7 +18,11 @@ pub fn Coordinates.new(values: [F64]) -> Coordinates {
 }
 
 // The zeros that were replaced in the shares that these coordinates came from.
-pub fn Coordinates.replacements(self) -> List<Replacement> { @history.records() }
+pub fn Coordinates.replacements(self) -> List<Replacement> {
+  claim identical(result, @history.records())
+
+  @history.records()
+}
 
 // The first coordinates are the chosen contrasts, in the order given, and others are added to make
 // up n - 1. Any two contrasts have to have no part in common, or else one has to lie within a

@@ -5,7 +5,7 @@ pub module
 part averages, basis, trend
 
 import math
-import ./core/history { History }
+import ./core/history { History, have_same_records }
 import ./core/partition { Groups, Partition }
 import ./core/parts { Parts }
 import ./core/problem
@@ -26,6 +26,9 @@ pub type Composition { parts: Parts, ratios: Ratios, history: History }
 // A zero is refused, since it has no ratio to the other parts.
 pub fn Composition.new(amounts: [(Str, F64)]) -> Composition fails Problem {
   claim if amounts.any(((_, amount)) => not (amount > 0.0 and amount.is_finite())) { fails }
+  claim if succeeds {
+    result.replacements().is_empty() and result.records_due().is_empty()
+  }
 
   Composition.replacing_zeros(amounts, :refuse, sample: "")
 }
@@ -39,6 +42,7 @@ pub fn Composition.replacing_zeros(
 ) -> Composition fails Problem {
   claim if succeeds {
     zeros.are_records_of(result.replacements(), amounts, policy, sample)
+      and identical(result.records_due(), result.replacements())
   }
 
   parts = Parts(amounts.map(((name, _)) => name))
@@ -52,6 +56,10 @@ pub fn Composition.replacing_zeros(
 
 // Equal shares. Adding them to another value changes nothing.
 pub fn Composition.even(names: [Str]) -> Composition fails Problem {
+  claim if succeeds {
+    result.replacements().is_empty() and result.records_due().is_empty()
+  }
+
   parts = Parts(names)
   logs = List.filled(names.size, i128(0))
   Composition { parts, ratios: Ratios.rescaled(logs), history: History.empty() }
@@ -109,7 +117,11 @@ pub Composition is Shown {
 
 // The zeros that were replaced in this value, and in all those that it was computed from, in order
 // of their samples' names. A sample that was used several times is listed once.
-pub fn Composition.replacements(self) -> List<Replacement> { @history.records() }
+pub fn Composition.replacements(self) -> List<Replacement> {
+  claim @has_met_collision() or have_same_records(result, @records_due())
+
+  @history.records()
+}
 
 // Whether the two have the same parts, in any order, with exactly the same shares.
 pub fn Composition.has_same_shares(self, other: Composition) -> Bool {
@@ -131,6 +143,10 @@ pub fn Composition.add(self, change: Composition) -> Composition fails Problem {
     }
   }
 
+  claim if succeeds {
+    identical(result.records_due(), @records_due() + change.records_due())
+  }
+
   moved = @ratios.add(change.logs_for(@parts))
   Composition { ..self, ratios: moved, history: @history.merged(change.history) }
 }
@@ -146,6 +162,10 @@ pub fn Composition.subtract(self, change: Composition) -> Composition fails Prob
     result.has_parts_of(self) and every a in @parts.names.value {
       every b in @parts.names.value { result.gap(a, b) == @gap(a, b) - change.gap(a, b) }
     }
+  }
+
+  claim if succeeds {
+    identical(result.records_due(), @records_due() + change.records_due())
   }
 
   moved = @ratios.subtract(change.logs_for(@parts))
@@ -164,6 +184,9 @@ pub fn Composition.scale(self, factor: F64) -> Composition fails Problem {
 // shares and 1 gives exactly `end`'s. Outside that range, the same line is extended.
 pub fn Composition.interpolate(self, end: Composition, fraction: F64) -> Composition fails Problem {
   claim if 0.0 <= fraction <= 1.0 { succeeds == @has_parts_of(end) }
+  claim if succeeds {
+    identical(result.records_due(), @records_due() + end.records_due())
+  }
 
   moved = @ratios.interpolate(end.logs_for(@parts), fraction)
   Composition { ..self, ratios: moved, history: @history.merged(end.history) }
@@ -236,4 +259,14 @@ pub spec fn Composition.has_ratios_of(self, other: Composition) -> Bool {
       if @has(a) and @has(b) { @gap(a, b) == other.gap(a, b) }
     }
   }
+}
+
+// The records of every sample that this value was computed from, which `replacements` has to list.
+pub spec fn Composition.records_due(self) -> [Replacement] { @history.due }
+
+// Whether computing this value ran into two different messages with the same SHA-256.
+pub spec fn Composition.has_met_collision(self) -> Bool {
+  claim if result { @history.collision is some(found) and found.is_real() }
+
+  @history.collision is not none
 }

@@ -1,6 +1,7 @@
 // Laws that span several calls. This file is only here for its proofs, and can't be imported.
 
-import ./composition { Composition }
+import ./composition { Basis, Composition, Replacement, Trend }
+import ./core/history { has_record }
 
 // A change that could be added can always be taken back, and that gives exactly the first shares.
 pub fn adding_is_reversible(start: Composition, change: Composition) -> Bool {
@@ -40,4 +41,39 @@ pub fn dropping_keeps_ratios(whole: Composition, dropped: Str, a: Str, b: Str) -
   rest = whole.drop(dropped) catch _ { return false }
   after = rest.ratio(a, b) catch _ { return false }
   after.bits() == before.bits()
+}
+
+// Every record that a user could read from a change can still be read once it's been undone.
+pub fn undoing_keeps_records(start: Composition, change: Composition) -> ProofOnly<Bool> {
+  claim result
+
+  restored = start.add(change).subtract(change) catch _ { return proof_only(true) }
+  (before, after) = (change.replacements(), restored.replacements())
+  proof_only(change.has_met_collision() or restored.has_met_collision() or has_all(after, before))
+}
+
+// So can each sample's, after a trend has made a forecast, and that has been to coordinates and
+// back.
+pub fn forecasting_keeps_records(
+  samples: [(F64, Composition)],
+  index: Size,
+  time: F64,
+  basis: Basis,
+) -> ProofOnly<Bool> {
+  require index < samples.size
+
+  claim result
+
+  forecast = Trend.fit(samples).at(time) catch _ { return proof_only(true) }
+  back = basis.composition(basis.coordinates(forecast)) catch _ { return proof_only(true) }
+  (_, sample) = samples[index]
+  (before, after) = (sample.replacements(), back.replacements())
+  prove has_all(back.records_due(), sample.records_due())
+  proof_only(sample.has_met_collision() or back.has_met_collision() or has_all(after, before))
+}
+
+spec fn has_all(records: [Replacement], others: [Replacement]) -> Bool {
+  every record: Replacement {
+    if has_record(others, record) { has_record(records, record) }
+  }
 }

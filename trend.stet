@@ -14,10 +14,15 @@ type TimeAxis { middle: F64, reach: F64 }
 // Finds the line with the least sum of squared distances to the samples. Each has a time, in any
 // unit. They may come in any order, and several may have the same time.
 pub fn Trend.fit(samples: [(F64, Composition)]) -> Trend fails Problem {
+  claim if succeeds {
+    identical(result.center.records_due(), samples.flat_map(((_, sample)) => sample.records_due()))
+  }
+
   axis = TimeAxis.spanning(samples.map(((time, _)) => time))
   offsets = samples.map(((time, _)) => axis.offset(time))
   center_offset = math.exact_sum(offsets) / F64(offsets.size)
   spread = math.sum_of(offsets, offset => (offset - center_offset).powi(2))
+  proof unpairing_keeps_records(samples)
   center = mean(samples.map(((_, sample)) => sample))
 
   var slopes = List.filled(center.parts.size(), 0.0)
