@@ -5,6 +5,7 @@ pub module
 part averages, basis, trend
 
 import math
+import ./core/fractions
 import ./core/history { History, have_same_records }
 import ./core/partition { Groups, Partition }
 import ./core/parts { Parts }
@@ -72,17 +73,32 @@ pub fn Composition.has(self, name: Str) -> Bool { @parts.names.has(name) }
 
 // Each part's name and its share of 1.
 pub fn Composition.shares(self) -> List<(Text, F64)> {
-  fractions = @ratios.fractions()
-  List.filled_by(fractions.size, at => (Text(@parts.name_at(at)), fractions[at]))
+  claim result.size == @parts.size()
+    and every at, (name, _) in result { name == @parts.name_at(at) }
+  claim identical(result.map(((_, share)) => share), @ratios.fractions())
+  claim fractions.are_valid(result.map(((_, share)) => share))
+
+  shares = @ratios.fractions()
+  List.filled_by(shares.size, at => (Text(@parts.name_at(at)), shares[at]))
 }
 
 // One part's share of 1. This adds up all of the parts, so to read many of them, use `shares`.
 pub fn Composition.share(self, name: Str) -> F64 fails Problem {
+  claim succeeds == @has(name)
+  claim if succeeds { 0.0 < result <= 1.0 }
+  claim if succeeds and @shares() returns all { identical(result, all[@parts.position(name)].1) }
+
   @ratios.fractions()[@parts.position(name)]
 }
 
 // How many times as large one part is as another.
 pub fn Composition.ratio(self, numerator: Str, denominator: Str) -> F64 fails Problem {
+  claim succeeds == (@has(numerator) and @has(denominator))
+  claim if succeeds { result > 0.0 and result.is_finite() }
+  claim if succeeds {
+    identical(result, ratios.ratio_of_log(@gap(numerator, denominator)))
+  }
+
   ratios.ratio_of_log(@log_of(numerator) - @log_of(denominator))
 }
 

@@ -5,6 +5,7 @@
 // which is why a change can be undone exactly, and why dropping a part can't disturb the others.
 
 import math
+import ./fractions
 import ./problem { Problem }
 import ./rounding { Weight, heaviest }
 
@@ -144,11 +145,11 @@ pub fn Ratios.distance(self, others: [Log]) -> F64 {
 
 // Returns each part's share of 1.
 pub fn Ratios.fractions(self) -> List<F64> {
-  claim result.size == @logs.size
+  proved require @logs.size <= fractions.most_parts
 
-  sizes = @logs.map(log => ratio_of_log(log))
-  total = math.exact_sum(sizes)
-  sizes.map(size => size / total)
+  claim result.size == @logs.size and fractions.are_valid(result)
+
+  fractions.of(@logs.map(log => ratio_of_log(log)))
 }
 
 // Returns whole numbers in the same proportions as the parts.
@@ -171,7 +172,26 @@ pub fn log_of_ratio(amount: F64, reference: F64) -> i128 {
   i128(amount_power - reference_power + power) * doubling + steps
 }
 
-pub fn ratio_of_log(log: Int) -> F64 {
-  fraction = F64(log.floor_mod(doubling)) / F64(doubling)
-  fraction.exp2().ldexp(log.floor_div(doubling))
+// Returns 2 to the power of `log / doubling`.
+pub fn ratio_of_log(log: Gap) -> F64 {
+  spec power = log.floor_div(doubling)
+
+  claim power_of_two(power) <= result <= power_of_two(power + 1)
+  claim if log % doubling == 0 { result == power_of_two(power) }
+  claim if log <= 0 { fractions.smallest_size <= result <= 1.0 }
+
+  steps = log.floor_mod(doubling)
+  mantissa = if steps == 0 { Mantissa(1.0) } else { Mantissa((F64(steps) / F64(doubling)).exp2()) }
+
+  // Adding to the exponent's bits multiplies by a power of two, in a way that a proof can follow.
+  F64.from_bits(u64(Int(mantissa.bits()) + log.floor_div(doubling) * (1 << 52)))
+}
+
+// A proof can't follow `exp2`, so the range of its answer is checked on every call.
+type Mantissa = F64 where 1.0 <= it <= 2.0
+
+pub spec fn power_of_two(power: Int) -> F64 {
+  require -1022 <= power <= 1023
+
+  F64.from_bits(u64((power + 1023) * (1 << 52)))
 }

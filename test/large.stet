@@ -2,6 +2,7 @@
 // Anything that took time in proportion to the square of either would never finish.
 
 import composition { Basis, Composition, Contrast, Trend }
+import math
 
 const count = 100_000
 
@@ -16,6 +17,10 @@ fn many_parts() {
   amounts = List.filled_by(count, at => (names[at][..], F64(at % 1000)))
   whole = Composition.replacing_zeros(amounts, :amount(0.5), sample: "wide")
   even = Composition.even(names.reversed())
+
+  check("shares", () => {
+    math.exact_sum(whole.shares().map(((_, share)) => share)).is_near(1.0, 1e-15)
+  })
 
   check("add", () => whole.add(whole).subtract(whole).has_same_shares(whole))
   check("interpolate", () => whole.interpolate(even, 0.5).distance(whole.scale(0.5)) < 1e-9)

@@ -44,3 +44,24 @@ test "any floats give valid shares or are refused" (amounts: [F64; 3]) {
   whole = of(amounts) catch _ { return }
   expect is_valid(whole)
 }
+
+test "every power of two is read back exactly, as a ratio and as a share" {
+  for power in -1000..=1000 {
+    ratio = F64(1.0).ldexp(power)
+    expect of([ratio, 1.0]).ratio("a", "b") == ratio
+    expect of([ratio, 1.0]).share("a") == ratio / (ratio + 1.0)
+  }
+}
+
+test "a part just short of a power of two stays below it" {
+  whole = of([1.0 - F64.epsilon(), 1.0, 2.0 - 2.0 * F64.epsilon()])
+  expect is_close(whole.ratio("a", "b"), 1.0) and whole.ratio("a", "b") < 1.0
+  expect is_close(whole.ratio("c", "b"), 2.0) and whole.ratio("c", "b") < 2.0
+}
+
+test "the smallest part still has a share among very many of the largest" {
+  names = List.filled_by(5000, at => "part {at}")
+  tiny = F64(1.0).ldexp(-1000)
+  whole = Composition(List.filled_by(5000, at => (names[at][..], if at == 0 { tiny } else { 1.0 })))
+  expect whole.share("part 0") == tiny / 4999.0
+}
