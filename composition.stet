@@ -115,7 +115,12 @@ pub fn Composition.round(self, total: Int) -> List<(Text, Int)> fails Problem {
       name == @parts.name_at(at)
         and count >= 0
         and rounding.is_near_quota(count, @ratios.weights(), at, total)
+        and rounding.keeps_whole_quota(count, @ratios.weights(), at, total)
     }
+  }
+
+  claim if succeeds {
+    rounding.follows_largest_remainders(result.map(((_, count)) => count), @ratios.weights(), total)
   }
 
   if total < 0 { fail :negative_total }

@@ -15,6 +15,11 @@ pub spec fn are_valid(shares: [F64]) -> Bool {
     and (added_up(shares) - 1.0).abs() <= F64(shares.size) * 4e-15
 }
 
+// Whether a share is `size` times the largest share, to a float's precision or to within 1e-30.
+pub spec fn is_in_proportion(share: F64, largest: F64, size: F64) -> Bool {
+  (largest * size - share).abs() <= share * 1e-15 + 1e-30
+}
+
 pub spec fn added_up(numbers: [F64]) -> F64 {
   last = numbers.last() else return 0.0
   added_up(numbers[..numbers.size - 1]) + last
@@ -25,11 +30,20 @@ pub fn of(sizes: [F64]) -> List<F64> {
   proved require every size in sizes { smallest_size <= size <= 1.0 }
 
   claim result.size == sizes.size and are_valid(result)
+  claim every largest in 0..sizes.size {
+    every at, size in sizes {
+      if sizes[largest] == 1.0 { is_in_proportion(result[at], result[largest], size) }
+    }
+  }
 
   total = total_of(sizes)
   shares = sizes.map(size => size / total)
   prove every at, share in shares { 0.0 < share <= 1.0 } by {
     share_is_positive(sizes[at], smallest_size, total, 1e10)
+  }
+
+  prove every at, size in sizes { is_in_proportion(shares[at], 1.0 / total, size) } by {
+    share_is_in_proportion(size, total)
   }
 
   proof shares_add_up(sizes, shares, total)
@@ -65,6 +79,12 @@ proof fn share_is_positive(size: F64, least: F64, total: F64, most: F64) {
   require 0.0 <= least <= size <= 1.0, 1.0 <= total <= most <= 1e10
 
   claim least / most <= least / total <= size / total <= 1.0
+}
+
+proof fn share_is_in_proportion(size: F64, total: F64) {
+  require 0.0 <= size <= 1.0, 1.0 <= total <= 1e10
+
+  claim is_in_proportion(size / total, 1.0 / total, size)
 }
 
 proof fn shares_add_up(sizes: [F64], shares: [F64], total: F64) {

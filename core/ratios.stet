@@ -148,6 +148,13 @@ pub fn Ratios.fractions(self) -> List<F64> {
   proved require @logs.size <= fractions.most_parts
 
   claim result.size == @logs.size and fractions.are_valid(result)
+  claim every largest in 0..@logs.size {
+    every at, log in @logs {
+      if @logs[largest] == 0 {
+        fractions.is_in_proportion(result[at], result[largest], ratio_of_log(log))
+      }
+    }
+  }
 
   fractions.of(@logs.map(log => ratio_of_log(log)))
 }
@@ -155,9 +162,12 @@ pub fn Ratios.fractions(self) -> List<F64> {
 // Returns whole numbers in the same proportions as the parts.
 pub fn Ratios.weights(self) -> List<Weight> {
   claim result.size == @logs.size and result.has(heaviest)
+  claim every at, log in @logs { rounding.stands_for(result[at], ratio_of_log(log)) }
+  claim every at, log in @logs {
+    if log == 0 { result[at] == heaviest }
+  }
 
-  // The largest part is named apart, since the prover can't see that 2 to the power of 0 is 1.
-  @logs.map(log => if log == 0 { Weight(heaviest) } else { rounding.weight_of(ratio_of_log(log)) })
+  @logs.map(log => rounding.weight_of(ratio_of_log(log)))
 }
 
 // Returns the log of `amount / reference`, which are both positive and finite.
@@ -194,4 +204,28 @@ pub spec fn power_of_two(power: Int) -> F64 {
   require -1022 <= power <= 1023
 
   F64.from_bits(u64((power + 1023) * (1 << 52)))
+}
+
+// The weights that are rounded are the shares that a user reads, scaled so the largest is 2^62.
+pub proof fn weights_follow_shares(ratios: Ratios, largest: Size, at: Size) {
+  require largest < ratios.logs.size,
+    at < ratios.logs.size,
+    ratios.logs.size <= fractions.most_parts
+  require ratios.logs[largest] == 0
+
+  claim if ratios.fractions() returns shares and ratios.weights() returns weights {
+    (F64(weights[at]) / F64(heaviest) * shares[largest] - shares[at]).abs()
+      <= 2e-18 + shares[at] * 4e-15
+  }
+
+  if ratios.fractions() returns shares and ratios.weights() returns weights {
+    weight_follows_share(weights[at], shares[at], shares[largest], ratio_of_log(ratios.logs[at]))
+  }
+}
+
+proof fn weight_follows_share(weight: Weight, share: F64, largest: F64, size: F64) {
+  require 0.0 <= share <= 1.0, 0.0 <= largest <= 1.0, 0.0 <= size <= 1.0
+  require rounding.stands_for(weight, size), fractions.is_in_proportion(share, largest, size)
+
+  claim (F64(weight) / F64(heaviest) * largest - share).abs() <= 2e-18 + share * 4e-15
 }

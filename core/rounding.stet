@@ -1,5 +1,7 @@
 // Rounds shares to whole numbers that add up to a total, by the largest remainder method.
 
+part proofs/rounding
+
 import ./ratios { Log }
 
 pub const heaviest = 1 << 62
@@ -12,7 +14,13 @@ const remainder_steps = 1 << 30
 
 // Returns the weight for a fraction from 0 to 1.
 pub fn weight_of(fraction: F64) -> Weight {
-  (fraction * F64(heaviest)).to_int(0, heaviest) else panic("the fraction is from 0 to 1")
+  require 0.0 <= fraction <= 1.0
+
+  claim stands_for(result, fraction)
+  claim if fraction == 0.0 { result == 0 }
+  claim if fraction == 1.0 { result == heaviest }
+
+  Int(fraction * F64(heaviest))
 }
 
 // Splits `total` in proportion to the weights. Each part's quota is rounded down, and the units
@@ -23,6 +31,8 @@ pub fn apportion(weights: [Weight], logs: [Log], total: Int) -> List<Int> {
 
   claim result.size == weights.size and result.sum() == total
   claim every at, count in result { count >= 0 and is_near_quota(count, weights, at, total) }
+  claim follows_largest_remainders(result, weights, total)
+  claim every at, count in result { keeps_whole_quota(count, weights, at, total) }
 
   var whole = i128(0)
   for at, weight in weights {
@@ -36,6 +46,10 @@ pub fn apportion(weights: [Weight], logs: [Log], total: Int) -> List<Int> {
   for at, weight in weights {
     invariant counts.size == at and remainders.size == at and left == total - counts.sum()
     invariant 0 <= total * weights[..at].sum() - counts.sum() * whole <= at * whole
+    invariant every i, count in counts { 0 <= total * weights[i] - count * whole < whole }
+    invariant every i, count in counts {
+      remainders[i] == (total * weights[i] - count * whole + step / 2) / step
+    }
 
     quota = i128(total) * weight
     count = Int(quota / whole)
@@ -52,8 +66,33 @@ pub fn apportion(weights: [Weight], logs: [Log], total: Int) -> List<Int> {
     invariant counts.size == floors.size and counts.sum() == floors.sum() + rank
     invariant every i, count in counts { floors[i] <= count <= floors[i] + 1 }
     invariant every later in rank..order.size { counts[order[later]] == floors[order[later]] }
+    invariant every done in 0..rank { counts[order[done]] == floors[order[done]] + 1 }
 
     counts[order[rank]] += 1
+  }
+
+  prove every i in 0..counts.size {
+    every j in 0..counts.size {
+      if counts[i] > floors[i] and counts[j] == floors[j] { remainders[i] >= remainders[j] }
+    }
+  } by {
+    prove order.has(i) and order.has(j)
+  }
+
+  prove every i in 0..counts.size {
+    every j in 0..counts.size {
+      excess(counts[i], weights, i, total) - excess(counts[j], weights, j, total) < whole + step
+    }
+  } by {
+    close_remainders(
+      total * weights[i] - floors[i] * whole,
+      total * weights[j] - floors[j] * whole,
+      step,
+    )
+  }
+
+  prove every at, count in counts { keeps_whole_quota(count, weights, at, total) } by {
+    whole_quotas_stay(counts, weights, at, total)
   }
 
   counts
@@ -63,4 +102,33 @@ pub fn apportion(weights: [Weight], logs: [Log], total: Int) -> List<Int> {
 pub spec fn is_near_quota(count: Int, weights: [Weight], at: Int, total: Int) -> Bool {
   whole = weights.sum()
   (count - 1) * whole <= total * (weights.get(at) else 0) <= (count + 1) * whole
+}
+
+// Whether a weight is this fraction of the heaviest, to within 1e-18 and a float's precision.
+pub spec fn stands_for(weight: Weight, fraction: F64) -> Bool {
+  (F64(weight) / F64(heaviest) - fraction).abs() <= 1e-18 + fraction * 1e-15
+}
+
+// How far `count` is above its quota, where one unit is `weights.sum()`.
+pub spec fn excess(count: Int, weights: [Weight], at: Int, total: Int) -> Int {
+  count * weights.sum() - total * (weights.get(at) else 0)
+}
+
+// Whether no unit would be better given to another part, by more than a billionth of a unit.
+pub spec fn follows_largest_remainders(counts: [Int], weights: [Weight], total: Int) -> Bool {
+  unit = weights.sum()
+  every i, giver in counts {
+    every j, taker in counts {
+      excess(giver, weights, i, total) - excess(taker, weights, j, total)
+        <= unit + unit / 1_000_000_000
+    }
+  }
+}
+
+// Whether `count` is at most 1 - 1/n of a unit from its quota, give or take that billionth, where
+// there are n parts. So among five parts, any quota from 19.81 to 20.19 is shown as 20.
+pub spec fn keeps_whole_quota(count: Int, weights: [Weight], at: Int, total: Int) -> Bool {
+  unit = weights.sum()
+  limit = (weights.size - 1) * (unit + unit / 1_000_000_000)
+  -limit <= weights.size * excess(count, weights, at, total) <= limit
 }

@@ -1,5 +1,5 @@
 import composition { Composition }
-import ./helpers { WideSample, of }
+import ./helpers { Count, WideSample, of }
 
 fn rounded(amounts: [F64], total: Int) -> List<Int> {
   of(amounts).round(total).map(((_, count)) => count)
@@ -75,4 +75,20 @@ test "a total that's finer than the shares' precision is still met" {
 test "a tie between two tiny parts goes to the larger" {
   amounts = [32.00032, 2.00002, 32.00064, F64(1.00001).ldexp(58)]
   expect rounded(amounts, 2_941_126_289_915_904)[..3] == [0, 0, 1]
+}
+
+type Multiple = Int where 1 <= it <= 1_000_000
+
+test "quotas that are whole numbers are shown exactly" (amounts: [Count; 8], multiple: Multiple) {
+  counts =
+    rounded(amounts.map(amount => F64(amount)), amounts.sum(amount => Int(amount)) * multiple)
+  expect counts == amounts.map(amount => Int(amount) * multiple)
+}
+
+test "a whole quota gets no spare unit, however many parts want one" {
+  // The first part's quota is 20, and 160 others have half a unit each.
+  names = List.filled_by(161, at => "part {at}")
+  whole = Composition(List.filled_by(161, at => (names[at][..], if at == 0 { 40.0 } else { 1.0 })))
+  expect whole.round(100).map(((_, count)) => count)
+    == [20] + List.filled(80, 1) + List.filled(80, 0)
 }

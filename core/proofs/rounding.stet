@@ -1,0 +1,44 @@
+// Why the largest remainder method leaves a quota that's already whole as it is.
+
+part of rounding
+
+proof fn close_remainders(a: Int, b: Int, step: Int) {
+  require a >= 0, b >= 0, step > 0
+
+  claim if (a + step / 2) / step >= (b + step / 2) / step { b - a < step }
+}
+
+// The excesses add up to 0, and none is much more than a unit from another.
+proof fn whole_quotas_stay(counts: [Int], weights: [Weight], at: Int, total: Int) {
+  require counts.size == weights.size, 0 <= at < counts.size, counts.sum() == total
+  require follows_largest_remainders(counts, weights, total)
+
+  claim keeps_whole_quota(counts[at], weights, at, total)
+
+  unit = weights.sum()
+  excesses = range_list(0, counts.size).map(i => excess(counts.get(i) else 0, weights, i, total))
+  linear_sum(excesses, counts, weights, unit, total)
+  prove excesses.sum() == 0
+  near_the_mean(excesses, at, unit + unit / 1_000_000_000)
+}
+
+proof fn linear_sum(excesses: [Int], counts: [Int], weights: [Weight], unit: Int, total: Int) {
+  require counts.size == excesses.size, weights.size == excesses.size
+  require every i, value in excesses { value == counts[i] * unit - total * weights[i] }
+
+  claim excesses.sum() == counts.sum() * unit - total * weights.sum()
+
+  if counts.size > 0 {
+    linear_sum(excesses[1..], counts[1..], weights[1..], unit, total)
+  }
+}
+
+proof fn near_the_mean(values: [Int], at: Int, reach: Int) {
+  require 0 <= at < values.size, values.sum() == 0
+  require every value in values { values[at] - reach <= value <= values[at] + reach }
+
+  claim -(values.size - 1) * reach <= values.size * values[at] <= (values.size - 1) * reach
+
+  sum_without(values, at, value => value)
+  sum_bounds(values.without(at), value => value, values[at] - reach, values[at] + reach)
+}
