@@ -7,7 +7,7 @@
 import math
 import ./fractions
 import ./problem { Problem }
-import ./rounding { Weight, heaviest }
+import ./rounding { FineWeight, Weight, fineness, heaviest, heaviest_fine }
 
 // The log of a ratio of 2. One step of a log changes a ratio by 1.5e-16, much as a float's does.
 const doubling = 1 << 52
@@ -160,14 +160,17 @@ pub fn Ratios.fractions(self) -> List<F64> {
 }
 
 // Returns whole numbers in the same proportions as the parts.
-pub fn Ratios.weights(self) -> List<Weight> {
-  claim result.size == @logs.size and result.has(heaviest)
-  claim every at, log in @logs { rounding.stands_for(result[at], ratio_of_log(log)) }
+pub fn Ratios.weights(self) -> List<FineWeight> {
+  claim result.size == @logs.size and result.has(heaviest_fine)
   claim every at, log in @logs {
-    if log == 0 { result[at] == heaviest }
+    rounding.stands_for(Weight(result[at] / fineness), ratio_of_log(log))
   }
 
-  @logs.map(log => rounding.weight_of(ratio_of_log(log)))
+  claim every at, log in @logs {
+    if log == 0 { result[at] == heaviest_fine }
+  }
+
+  @logs.map(log => rounding.fine_weight_of(ratio_of_log(log)))
 }
 
 // Returns the log of `amount / reference`, which are both positive and finite.
@@ -206,7 +209,7 @@ pub spec fn power_of_two(power: Int) -> F64 {
   F64.from_bits(u64((power + 1023) * (1 << 52)))
 }
 
-// The weights that are rounded are the shares that a user reads, scaled so the largest is 2^62.
+// The weights that are rounded are the shares that a user reads, scaled so the largest is 2^78.
 pub proof fn weights_follow_shares(ratios: Ratios, largest: Size, at: Size) {
   require largest < ratios.logs.size,
     at < ratios.logs.size,
@@ -214,12 +217,17 @@ pub proof fn weights_follow_shares(ratios: Ratios, largest: Size, at: Size) {
   require ratios.logs[largest] == 0
 
   claim if ratios.fractions() returns shares and ratios.weights() returns weights {
-    (F64(weights[at]) / F64(heaviest) * shares[largest] - shares[at]).abs()
+    (F64(Weight(weights[at] / fineness)) / F64(heaviest) * shares[largest] - shares[at]).abs()
       <= 2e-18 + shares[at] * 4e-15
   }
 
   if ratios.fractions() returns shares and ratios.weights() returns weights {
-    weight_follows_share(weights[at], shares[at], shares[largest], ratio_of_log(ratios.logs[at]))
+    weight_follows_share(
+      Weight(weights[at] / fineness),
+      shares[at],
+      shares[largest],
+      ratio_of_log(ratios.logs[at]),
+    )
   }
 }
 

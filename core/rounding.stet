@@ -8,6 +8,14 @@ pub const heaviest = 1 << 62
 
 pub type Weight = Int where 0 <= it <= heaviest
 
+// Rounding uses weights with 16 more bits. What's cut off each weight adds up, and with 62 bits,
+// 100,000 tiny parts could move the largest part's quota in its 14th digit.
+pub const fineness = 1 << 16
+
+pub const heaviest_fine = i128(heaviest) * fineness
+
+pub type FineWeight = i128 where 0 <= it <= heaviest_fine
+
 // Remainders are compared to about a billionth of a unit. Otherwise a tie, as between 12.5 and
 // 37.5, would be settled by the rounding error in the shares' last digits.
 const remainder_steps = 1 << 30
@@ -23,11 +31,23 @@ pub fn weight_of(fraction: F64) -> Weight {
   Int(fraction * F64(heaviest))
 }
 
+pub fn fine_weight_of(fraction: F64) -> FineWeight {
+  require 0.0 <= fraction <= 1.0
+
+  claim stands_for(Weight(result / fineness), fraction)
+  claim if fraction == 1.0 { result == heaviest_fine }
+
+  scaled = fraction * F64(heaviest)
+  low_bits = ((scaled - scaled.trunc()) * F64(fineness)).to_int(0, fineness - 1)
+    else panic("it's less than 1")
+  i128(weight_of(fraction)) * fineness + low_bits
+}
+
 // Splits `total` in proportion to the weights. Each part's quota is rounded down, and the units
 // that are left go to the largest remainders. A tie goes to the larger part, and then the earlier.
 // The logs say which is the larger, since two tiny parts can differ and have the same weight.
-pub fn apportion(weights: [Weight], logs: [Log], total: Int) -> List<Int> {
-  require total >= 0, weights.has(heaviest), logs.size == weights.size
+pub fn apportion(weights: [FineWeight], logs: [Log], total: Int) -> List<Int> {
+  require total >= 0, weights.has(heaviest_fine), logs.size == weights.size
 
   claim result.size == weights.size and result.sum() == total
   claim every at, count in result { count >= 0 and is_near_quota(count, weights, at, total) }
@@ -36,7 +56,7 @@ pub fn apportion(weights: [Weight], logs: [Log], total: Int) -> List<Int> {
 
   var whole = i128(0)
   for at, weight in weights {
-    invariant whole == weights[..at].sum() and whole <= at * heaviest
+    invariant whole == weights[..at].sum() and whole <= at * heaviest_fine
 
     whole += weight
   }
@@ -51,10 +71,9 @@ pub fn apportion(weights: [Weight], logs: [Log], total: Int) -> List<Int> {
       remainders[i] == (total * weights[i] - count * whole + step / 2) / step
     }
 
-    quota = i128(total) * weight
-    count = Int(quota / whole)
+    (count, remainder) = quota(total, weight, whole)
     counts.push(count)
-    remainders.push((quota % whole + step / 2) / step)
+    remainders.push((remainder + step / 2) / step)
     left -= count
   }
 
@@ -98,8 +117,19 @@ pub fn apportion(weights: [Weight], logs: [Log], total: Int) -> List<Int> {
   counts
 }
 
+// Divides `total * weight` by `whole`. It takes two steps, since that product can need 141 bits.
+fn quota(total: Int, weight: FineWeight, whole: i128) -> (Int, i128) {
+  require total >= 0, weight <= whole, whole > 0
+
+  claim result.0 * whole + result.1 == total * weight and 0 <= result.1 < whole
+
+  high = i128(total / fineness) * weight
+  low = high % whole * fineness + i128(total % fineness) * weight
+  (Int(high / whole * fineness + low / whole), low % whole)
+}
+
 // Whether `count` is within one unit of the exact share of `total` that a weight stands for.
-pub spec fn is_near_quota(count: Int, weights: [Weight], at: Int, total: Int) -> Bool {
+pub spec fn is_near_quota(count: Int, weights: [FineWeight], at: Int, total: Int) -> Bool {
   whole = weights.sum()
   (count - 1) * whole <= total * (weights.get(at) else 0) <= (count + 1) * whole
 }
@@ -110,12 +140,12 @@ pub spec fn stands_for(weight: Weight, fraction: F64) -> Bool {
 }
 
 // How far `count` is above its quota, where one unit is `weights.sum()`.
-pub spec fn excess(count: Int, weights: [Weight], at: Int, total: Int) -> Int {
+pub spec fn excess(count: Int, weights: [FineWeight], at: Int, total: Int) -> Int {
   count * weights.sum() - total * (weights.get(at) else 0)
 }
 
 // Whether no unit would be better given to another part, by more than a billionth of a unit.
-pub spec fn follows_largest_remainders(counts: [Int], weights: [Weight], total: Int) -> Bool {
+pub spec fn follows_largest_remainders(counts: [Int], weights: [FineWeight], total: Int) -> Bool {
   unit = weights.sum()
   every i, giver in counts {
     every j, taker in counts {
@@ -127,7 +157,7 @@ pub spec fn follows_largest_remainders(counts: [Int], weights: [Weight], total: 
 
 // Whether `count` is at most 1 - 1/n of a unit from its quota, give or take that billionth, where
 // there are n parts. So among five parts, any quota from 19.81 to 20.19 is shown as 20.
-pub spec fn keeps_whole_quota(count: Int, weights: [Weight], at: Int, total: Int) -> Bool {
+pub spec fn keeps_whole_quota(count: Int, weights: [FineWeight], at: Int, total: Int) -> Bool {
   unit = weights.sum()
   limit = (weights.size - 1) * (unit + unit / 1_000_000_000)
   -limit <= weights.size * excess(count, weights, at, total) <= limit

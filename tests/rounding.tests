@@ -51,9 +51,9 @@ test "any total is met, and a larger part never shows as less" (sample: WideSamp
 
   expect counts.sum() == total
   for i, share in helpers.closed(amounts) {
-    // A share is known to 15 digits, and to no finer than 2^-62 of the whole.
+    // A share is known to 15 digits.
     quota = share * F64(total)
-    expect F64(counts[i]).is_near(quota, 1.0 + quota * 2e-15 + F64(total).ldexp(-62))
+    expect F64(counts[i]).is_near(quota, 1.0 + quota * 2e-15)
     for j in 0..4 {
       if amounts[i] > amounts[j] { expect counts[i] >= counts[j] }
     }
@@ -91,4 +91,12 @@ test "a whole quota gets no spare unit, however many parts want one" {
   whole = Composition(List.filled_by(161, at => (names[at][..], if at == 0 { 40.0 } else { 1.0 })))
   expect whole.round(100).map(((_, count)) => count)
     == [20] + List.filled(80, 1) + List.filled(80, 0)
+}
+
+test "very many tiny parts aren't rounded into the largest" {
+  // Together, the 100,000 tiny parts are owed 20 units, and the large one is owed the rest.
+  names = List.filled_by(100_001, at => "part {at}")
+  amounts = List.filled_by(names.size, at => (names[at][..], if at == 0 { 1.0 } else { 2e-19 }))
+  total = 1_000_000_000_000_000
+  expect Composition(amounts).round(total)[0].1 == total - 20
 }

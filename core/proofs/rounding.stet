@@ -9,7 +9,7 @@ proof fn close_remainders(a: Int, b: Int, step: Int) {
 }
 
 // The excesses add up to 0, and none is much more than a unit from another.
-proof fn whole_quotas_stay(counts: [Int], weights: [Weight], at: Int, total: Int) {
+proof fn whole_quotas_stay(counts: [Int], weights: [FineWeight], at: Int, total: Int) {
   require counts.size == weights.size, 0 <= at < counts.size, counts.sum() == total
   require follows_largest_remainders(counts, weights, total)
 
@@ -22,7 +22,7 @@ proof fn whole_quotas_stay(counts: [Int], weights: [Weight], at: Int, total: Int
   near_the_mean(excesses, at, unit + unit / 1_000_000_000)
 }
 
-proof fn linear_sum(excesses: [Int], counts: [Int], weights: [Weight], unit: Int, total: Int) {
+proof fn linear_sum(excesses: [Int], counts: [Int], weights: [FineWeight], unit: Int, total: Int) {
   require counts.size == excesses.size, weights.size == excesses.size
   require every i, value in excesses { value == counts[i] * unit - total * weights[i] }
 
