@@ -9,6 +9,7 @@ import ./core/fractions
 import ./core/history { History, have_same_records }
 import ./core/partition { Groups, Partition }
 import ./core/parts { Parts }
+import ./core/percent
 import ./core/problem
 import ./core/ratios { Log, Ratios }
 import ./core/rounding { Weight }
@@ -131,8 +132,9 @@ pub fn Composition.round(self, total: Int) -> List<(Text, Int)> fails Problem {
 // Prints as "rent 66.7%, food 33.3%", with figures that add up to exactly 100.0.
 pub Composition is Shown {
   fn text(self) -> Text {
-    tenths = @round(1000) catch _ { panic("1000 isn't negative") }
-    tenths.map(((name, count)) => "{name} {count / 10}.{count % 10}%").join(", ")
+    claim if @round(1000) returns tenths { result == percent.listed(tenths) }
+
+    percent.listed(@round(1000) catch _ { panic("1000 isn't negative") })
   }
 }
 

@@ -100,3 +100,21 @@ test "very many tiny parts aren't rounded into the largest" {
   total = 1_000_000_000_000_000
   expect Composition(amounts).round(total)[0].1 == total - 20
 }
+
+test "the printed percentages are the rounded ones, and add up to 100.0" (
+  x: WideSample,
+  y: [Count; 8],
+) {
+  whole = each(x.whole(), of(y.map(count => F64(count))))
+  var printed = List<(Text, Int)>()
+  for entry in "{whole}".split_text(", ") {
+    [name, figure] = entry.words().list() else panic("each entry is a name and a figure")
+    expect figure.ends_with("%") and figure.find('.') == figure.size - 3
+    printed.push(
+      (name, figure.trim_suffix("%").replace(".", "").to_int() else panic("it's digits"))
+    )
+  }
+
+  expect printed.sum(((_, tenths)) => tenths) == 1000
+  expect printed == whole.round(1000)
+}
