@@ -2,7 +2,7 @@
 
 pub module
 
-part averages, basis, trend
+part averages, basis, trend, proofs/averages
 
 import math
 import ./core/fractions

@@ -52,10 +52,8 @@ pub fn of(sizes: [F64]) -> List<F64> {
 }
 
 // A proof can't follow `exact_sum`, so its answer is compared with the plain sum on every call.
-fn total_of(sizes: [F64]) -> F64 {
-  proved require sizes.size <= most_parts
-
-  claim 1.0 <= result <= 1e10
+pub fn total_of(sizes: [F64]) -> F64 {
+  claim 1.0 <= result <= F64(sizes.size)
   claim (added_up(sizes) / result - 1.0).abs() <= F64(sizes.size) * 1e-15
 
   var plain = 0.0

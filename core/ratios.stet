@@ -96,11 +96,21 @@ pub fn Ratios.mean(rows: [List<Log>], weights: [Weight]) -> Ratios fails Problem
   require every row in rows { row.size == rows[0].size and row.size > 0 }
 
   claim succeeds and result.logs.size == rows[0].size
+  claim succeeds and every a in 0..rows[0].size {
+    every b in 0..rows[0].size {
+      is_quotient(
+        result.logs[a] - result.logs[b],
+        column_sum(rows, weights, a) - column_sum(rows, weights, b),
+        weights.sum(),
+      )
+    }
+  }
 
   var sums = List.filled(rows[0].size, i128(0)), total = i128(0)
   for index, row in rows {
     invariant sums.size == rows[0].size and total == weights[..index].sum()
     invariant every sum in sums { -widest_gap * total <= sum <= 0 }
+    invariant every at, sum in sums { sum == column_sum(rows[..index], weights, at) }
 
     weight = weights[index]
     sums = List.filled_by(row.size, at => sums[at] + i128(row[at]) * weight)
@@ -108,6 +118,17 @@ pub fn Ratios.mean(rows: [List<Log>], weights: [Weight]) -> Ratios fails Problem
   }
 
   Ratios.rescaled(sums.map(sum => sum / total))
+}
+
+pub spec fn column_sum(rows: [List<Log>], weights: [Weight], at: Int) -> Int {
+  last = rows.last() else return 0
+  column_sum(rows[..rows.size - 1], weights, at)
+    + (last.get(at) else 0) * (weights.get(rows.size - 1) else 0)
+}
+
+// Whether `value` is `sum / count`, rounded up or down.
+pub spec fn is_quotient(value: Int, sum: Int, count: Int) -> Bool {
+  sum - count < value * count < sum + count
 }
 
 // Multiplies without turning `gap` into a float, which would lose its low bits. So a whole factor

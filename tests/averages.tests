@@ -55,3 +55,19 @@ test "a mean has every sample's records" {
   expect recorded_samples(mean([of([1.0, 1.0, 1.0]), monday, tuesday])) == ["Monday", "Tuesday"]
   expect recorded_samples(weighted_mean([(1.0, monday), (2.0, tuesday)])) == ["Monday", "Tuesday"]
 }
+
+test "any weights give valid shares or are refused" (samples: [(F64, WideSample); 3]) {
+  weights = samples.map(((weight, _)) => weight)
+  center = weighted_mean(samples.map(((weight, sample)) => (weight, sample.whole()))) catch _ {
+    expect weights.any(weight => weight < 0.0 or not weight.is_finite())
+      or weights.all(weight => weight == 0.0)
+    return
+  }
+
+  expect is_valid(center)
+}
+
+test "a sample with a weight of 0 keeps its records, and doesn't move the mean" {
+  center = weighted_mean([(0.0, with_a_zero("Monday")), (2.0, of([1.0, 2.0, 3.0]))])
+  expect center.has_same_shares(of([1.0, 2.0, 3.0])) and recorded_samples(center) == ["Monday"]
+}
