@@ -51,6 +51,12 @@ pub fn Basis.contrasts(self) -> List<Contrast> {
 }
 
 pub fn Basis.coordinates(self, whole: Composition) -> Coordinates fails Problem {
+  claim succeeds
+    == (@parts.size() == whole.parts.size() and whole.parts.names.has_all(@parts.names))
+  claim if succeeds {
+    identical(result.values, @tree.balances(whole.logs_by_name(@parts)))
+  }
+
   claim if succeeds { identical(result.history, whole.history) }
 
   Coordinates { values: @tree.balances(whole.logs_for(@parts)), history: whole.history }
@@ -58,6 +64,7 @@ pub fn Basis.coordinates(self, whole: Composition) -> Coordinates fails Problem 
 
 // The shares that have these coordinates, with their parts in the order of the basis.
 pub fn Basis.composition(self, coordinates: Coordinates) -> Composition fails Problem {
+  claim if succeeds { identical(result.parts, @parts) }
   claim if succeeds { identical(result.history, coordinates.history) }
 
   expected = @parts.size() - 1

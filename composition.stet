@@ -149,6 +149,9 @@ pub fn Composition.replacements(self) -> List<Replacement> {
 // Whether the two have the same parts, in any order, with exactly the same shares.
 pub fn Composition.has_same_shares(self, other: Composition) -> Bool {
   claim if result { @has_parts_of(other) and @has_ratios_of(other) }
+  claim result
+    == (@has_parts_of(other)
+      and every name in @parts.names.value { @log_named(name) == other.log_named(name) })
 
   @ratios.logs == (other.logs_for(@parts) catch _ { return false })
 }
@@ -208,6 +211,18 @@ pub fn Composition.scale(self, factor: F64) -> Composition fails Problem {
 pub fn Composition.interpolate(self, end: Composition, fraction: F64) -> Composition fails Problem {
   claim if 0.0 <= fraction <= 1.0 { succeeds == @has_parts_of(end) }
   claim if succeeds {
+    @has_parts_of(end) and identical(result.parts, @parts) and every a in @parts.names.value {
+      every b in @parts.names.value {
+        result.gap(a, b)
+          == ratios.moved(@log_named(a), end.log_named(a), fraction)
+            - ratios.moved(@log_named(b), end.log_named(b), fraction)
+      }
+    }
+  }
+
+  claim if succeeds and fraction == 0.0 { result.has_ratios_of(self) }
+  claim if succeeds and fraction == 1.0 { result.has_ratios_of(end) }
+  claim if succeeds {
     identical(result.records_due(), @records_due() + end.records_due())
   }
 
@@ -218,6 +233,11 @@ pub fn Composition.interpolate(self, end: Composition, fraction: F64) -> Composi
 // The Aitchison distance, which depends only on ratios. Applying the same change to both values
 // leaves it as it was.
 pub fn Composition.distance(self, other: Composition) -> F64 fails Problem {
+  claim succeeds == @has_parts_of(other)
+  claim if succeeds {
+    identical(result, @ratios.distance(other.logs_by_name(@parts)))
+  }
+
   @ratios.distance(other.logs_for(@parts))
 }
 
@@ -260,13 +280,24 @@ fn Composition.logs_for(self, parts: Parts) -> List<Log> fails Problem {
     result.size == parts.size() and every at, log in result { log == @log_named(parts.name_at(at)) }
   }
 
+  claim if succeeds { result == @logs_by_name(parts) }
+
   parts.positions_in(@parts).map(position => @ratios.logs[position])
 }
 
 fn Composition.log_of(self, name: Str) -> Log fails Problem { @ratios.logs[@parts.position(name)] }
 
 pub spec fn Composition.log_named(self, name: Str) -> Int {
+  claim -ratios.widest_gap <= result <= 0
+
   @ratios.logs[@parts.names.position(name) else 0]
+}
+
+// The log of each of `parts`, looked up here by its name.
+spec fn Composition.logs_by_name(self, parts: Parts) -> List<Log> {
+  claim result.size == parts.size()
+
+  parts.names.keys().map(name => Log(@log_named(name)))
 }
 
 // The log of the ratio between two parts, which is all that `ratio` depends on.

@@ -77,3 +77,31 @@ spec fn has_all(records: [Replacement], others: [Replacement]) -> Bool {
     if has_record(others, record) { has_record(records, record) }
   }
 }
+
+// Listing a value's parts in another order changes no distance to it, by so much as a bit.
+pub fn distance_ignores_order(
+  start: Composition,
+  end: Composition,
+  reordered: Composition,
+) -> Bool {
+  claim result
+
+  if not end.has_same_shares(reordered) { return true }
+  before = start.distance(end) catch _ { return true }
+  after = start.distance(reordered) catch _ { return false }
+  after.bits() == before.bits()
+}
+
+// Nor does it change the coordinates.
+pub fn coordinates_ignore_order(
+  basis: Basis,
+  whole: Composition,
+  reordered: Composition,
+) -> ProofOnly<Bool> {
+  claim result
+
+  if not whole.has_same_shares(reordered) { return proof_only(true) }
+  before = basis.coordinates(whole) catch _ { return proof_only(true) }
+  after = basis.coordinates(reordered) catch _ { return proof_only(false) }
+  proof_only(identical(after.values, before.values))
+}

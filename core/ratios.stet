@@ -82,11 +82,33 @@ pub fn Ratios.interpolate(self, others: [Log], fraction: F64) -> Ratios fails Pr
   require others.size == @logs.size
 
   claim if 0.0 <= fraction <= 1.0 { succeeds }
+  claim if succeeds {
+    result.logs.size == @logs.size and every a in 0..@logs.size {
+      every b in 0..@logs.size {
+        result.logs[a] - result.logs[b]
+          == moved(@logs[a], others[a], fraction) - moved(@logs[b], others[b], fraction)
+      }
+    }
+  }
 
   var logs = List<i128>()
-  for at, log in @logs { logs.push(times(others[at] - log, fraction) + log) }
+  for at, log in @logs {
+    invariant logs.size == at
+      and every i, done in logs { done == moved(@logs[i], others[i], fraction) }
+
+    logs.push(times(others[at] - log, fraction) + log)
+  }
 
   Ratios.rescaled(logs)
+}
+
+// Where one log ends up, a fraction of the way to another.
+pub spec fn moved(from: Log, to: Log, fraction: F64) -> Int {
+  claim if fraction == 0.0 { result == from }
+  claim if fraction == 1.0 { result == to }
+  claim if 0.0 <= fraction <= 1.0 { min(from, to) <= result <= max(from, to) }
+
+  from + (times(to - from, fraction) catch _ { 0 })
 }
 
 // Returns the weighted mean of each column of logs. The sums are exact, so the order of the rows
@@ -135,6 +157,8 @@ pub spec fn is_quotient(value: Int, sum: Int, count: Int) -> Bool {
 // gives exactly what repeated adding does.
 fn times(gap: Gap, factor: F64) -> i128 fails Problem {
   claim if 0.0 <= factor <= 1.0 { succeeds and min(gap, 0) <= result <= max(gap, 0) }
+  claim if factor == 0.0 { succeeds and result == 0 }
+  claim if factor == 1.0 { succeeds and result == gap }
 
   if not factor.is_finite() { fail :not_finite }
   if gap == 0 { return 0 }
@@ -147,7 +171,9 @@ fn times_fraction(gap: Gap, fraction: F64) -> i128 {
   require -1.0 <= fraction <= 1.0
 
   claim if fraction >= 0.0 { min(gap, 0) <= result <= max(gap, 0) }
+  claim if fraction == 1.0 { result == gap }
 
+  prove if fraction == 1.0 { Int(fraction * F64(fixed_one)) == fixed_one }
   i128(gap) * Int(fraction * F64(fixed_one)) / fixed_one
 }
 

@@ -80,3 +80,18 @@ pub fn with_a_zero(sample: Str) -> Composition {
 pub fn recorded_samples(whole: Composition) -> List<Text> {
   whole.replacements().map(record => record.sample)
 }
+
+// One of the 24 orders of four parts.
+pub type Order = Int where 0 <= it < 24
+
+// The same shares, made from the same amounts in another order.
+pub fn Sample.reordered(self, order: Order) -> Composition {
+  var left = named(@amounts()), amounts = List<(Str, F64)>(), code = Int(order)
+  while not left.is_empty() {
+    count = left.size
+    amounts.push(left.remove(code % count))
+    code /= count
+  }
+
+  Composition(amounts)
+}
