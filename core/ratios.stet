@@ -54,9 +54,16 @@ pub fn Ratios.from_floats(logs: [F64]) -> Ratios fails Problem {
   require logs.size > 0
 
   claim if succeeds { result.logs.size == logs.size }
+  claim if succeeds {
+    every at, log in logs {
+      result.logs[at] - result.logs[0] == nearest(log) - nearest(logs[0])
+    }
+  }
 
   Ratios.rescaled(logs.map(log => i128(log.round().to_int() else fail Problem.too_extreme)))
 }
+
+pub spec fn nearest(log: F64) -> Int { log.round().to_int() else 0 }
 
 // Multiplies each part by the matching one in `others`.
 pub fn Ratios.add(self, others: [Log]) -> Ratios fails Problem {

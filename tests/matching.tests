@@ -1,6 +1,6 @@
 // The order in which a value lists its parts never changes an answer.
 
-import composition { Basis, Contrast, mean, weighted_mean }
+import composition { Basis, Contrast, Trend, mean, weighted_mean }
 import ./helpers { Order, Sample, is_close, names }
 
 test "two values are combined by name" (x: Sample, y: Sample, x_order: Order, y_order: Order) {
@@ -31,5 +31,19 @@ test "coordinates are taken by name" (sample: Sample, order: Order, basis_order:
   expect back.names() == sample.reordered(basis_order).names()
   for name in names[..4] {
     expect is_close(back.share(name), sample.whole().share(name))
+  }
+}
+
+type Timed = (Sample, Order)
+
+test "a trend follows each part by name" (samples: [Timed; 3]) {
+  times = [0.0, 1.0, 3.0]
+  plain = Trend.fit(List.filled_by(3, at => (times[at], samples[at].0.whole())))
+  mixed = Trend.fit(List.filled_by(3, at => (times[at], samples[at].0.reordered(samples[at].1))))
+  for (a, b) in [(mixed.at(4.0), plain.at(4.0)), (mixed.change_over(2.0), plain.change_over(2.0))] {
+    expect a.names() == samples[0].0.reordered(samples[0].1).names()
+
+    // The slopes are measured against the first part, so the floats round differently.
+    for name in names[..4] { expect is_close(a.share(name), b.share(name), 1e-13) }
   }
 }
