@@ -8,7 +8,7 @@ pub data Contrast { numerator: List<Text>, denominator: List<Text> }
 // Converts n shares to n - 1 numbers that can vary freely, and back. Adding, scaling and distance
 // are the ordinary ones in those numbers, so any statistical method can be used on them.
 pub type Basis { parts: Parts, tree: Partition }
-  claim @tree.part_count == @parts.size()
+  claim @tree.part_count == @parts.size() and @tree.coordinate_count() == @parts.size() - 1
 
 // The values may be changed or replaced. The records of replaced zeros travel with them.
 pub type Coordinates { pub values: List<F64>, history: History }
@@ -28,9 +28,24 @@ pub fn Coordinates.replacements(self) -> List<Replacement> {
 // up n - 1. Any two contrasts have to have no part in common, or else one has to lie within a
 // single group of the other.
 pub fn Basis.new(names: [Str], chosen: [Contrast] = []) -> Basis fails Problem {
+  claim succeeds
+    == (parts.are_valid_names(names)
+      and chosen.all(contrast => contrast.is_among(names))
+      and fit_together(chosen))
+  claim if succeeds {
+    result.parts.size() == names.size
+      and every at, name in names { result.parts.name_at(at) == name }
+  }
+
   whole = Parts(names)
   var groups = List<Groups>()
   for index, contrast in chosen {
+    invariant groups.size == index and every at, done in groups {
+      chosen[at].is_among(names)
+        and done.is_valid(whole.size())
+        and locates(done, chosen[at], whole)
+    }
+
     if contrast.numerator.is_empty() or contrast.denominator.is_empty() { fail :empty_group(index) }
     _ = Parts(contrast.numerator + contrast.denominator)  // This refuses a part that's named twice.
     groups.push(Groups {
@@ -39,11 +54,19 @@ pub fn Basis.new(names: [Str], chosen: [Contrast] = []) -> Basis fails Problem {
     })
   }
 
+  prove every i, a in groups {
+    every j, b in groups { a.is_clear_of(b) == chosen[i].is_clear_of(chosen[j]) }
+  } by {
+    positions_nest_as_names_do(a, b, chosen[i], chosen[j], whole)
+  }
+
   Basis { parts: whole, tree: Partition(whole.size(), groups) }
 }
 
 // What each coordinate contrasts, including those that were added.
 pub fn Basis.contrasts(self) -> List<Contrast> {
+  claim result.size == @parts.size() - 1
+
   @tree.groups().map(groups => Contrast {
     numerator: groups.numerator.map(at => Text(@parts.name_at(at))),
     denominator: groups.denominator.map(at => Text(@parts.name_at(at))),
@@ -57,6 +80,7 @@ pub fn Basis.coordinates(self, whole: Composition) -> Coordinates fails Problem 
     identical(result.values, @tree.balances(whole.logs_by_name(@parts)))
   }
 
+  claim if succeeds { result.values.size == whole.parts.size() - 1 }
   claim if succeeds { identical(result.history, whole.history) }
 
   Coordinates { values: @tree.balances(whole.logs_for(@parts)), history: whole.history }
@@ -64,6 +88,7 @@ pub fn Basis.coordinates(self, whole: Composition) -> Coordinates fails Problem 
 
 // The shares that have these coordinates, with their parts in the order of the basis.
 pub fn Basis.composition(self, coordinates: Coordinates) -> Composition fails Problem {
+  claim (fails :wrong_coordinate_count(_)) == (coordinates.values.size != @parts.size() - 1)
   claim if succeeds { identical(result.parts, @parts) }
   claim if succeeds { identical(result.history, coordinates.history) }
 
@@ -72,4 +97,27 @@ pub fn Basis.composition(self, coordinates: Coordinates) -> Composition fails Pr
   if coordinates.values.any(value => not value.is_finite()) { fail :not_finite }
   logs = @tree.logs(coordinates.values)
   Composition { parts: @parts, ratios: Ratios.from_floats(logs), history: coordinates.history }
+}
+
+spec fn Contrast.names(self) -> [Text] { @numerator + @denominator }
+
+// Whether neither group is empty, and each part is one of these and is only named once.
+spec fn Contrast.is_among(self, names: [Str]) -> Bool {
+  @numerator.size > 0
+    and @denominator.size > 0
+    and @names().all_distinct(name => name)
+    and @names().all(name => names.has(name))
+}
+
+// Whether this contrast lies within a single group of the other, or has no part in common with it.
+spec fn Contrast.is_clear_of(self, other: Contrast) -> Bool {
+  @names().all(name => other.numerator.has(name))
+    or @names().all(name => other.denominator.has(name))
+    or @names().all(name => not other.names().has(name))
+}
+
+spec fn fit_together(chosen: [Contrast]) -> Bool {
+  every i, a in chosen {
+    every j, b in chosen { i == j or a.is_clear_of(b) or b.is_clear_of(a) }
+  }
 }

@@ -2,7 +2,7 @@
 
 pub module
 
-part averages, basis, trend, proofs/averages
+part averages, basis, trend, proofs/averages, proofs/basis
 
 import math
 import ./core/fractions

@@ -1,6 +1,8 @@
 // A binary tree over a whole's parts. Each branch contrasts the two groups of parts below it, and
 // gives one coordinate, which is known as a balance or an isometric log-ratio.
 
+part proofs/partition
+
 import ./problem { Problem }
 import ./ratios { Log, natural_log_of_step }
 
@@ -20,49 +22,167 @@ pub type Partition {
   order: List<Size>,
 }
 
-// Builds a tree that has a branch for each chosen contrast, and whatever others it needs. A group
-// can't be empty, and no part can be in a contrast twice.
+pub spec fn Groups.parts(self) -> [Size] { @numerator + @denominator }
+
+// Whether neither group is empty, and no part is unknown or in the contrast twice.
+pub spec fn Groups.is_valid(self, part_count: Int) -> Bool {
+  @numerator.size > 0 and @denominator.size > 0 and is_group(@parts(), part_count)
+}
+
+// Whether this contrast lies within a single group of the other, or has no part in common with it.
+pub spec fn Groups.is_clear_of(self, other: Groups) -> Bool {
+  @parts().all(part => other.numerator.has(part))
+    or @parts().all(part => other.denominator.has(part))
+    or @parts().all(part => not other.parts().has(part))
+}
+
+pub spec fn fit_together(chosen: [Groups]) -> Bool {
+  every i, a in chosen {
+    every j, b in chosen { i == j or a.is_clear_of(b) or b.is_clear_of(a) }
+  }
+}
+
+pub spec fn Partition.coordinate_count(self) -> Int { @order.size }
+
+// Builds a tree that has a branch for each chosen contrast, and whatever others it needs.
 pub fn Partition.new(part_count: Size, chosen: [Groups]) -> Partition fails Problem {
-  claim if succeeds { result.part_count == part_count }
+  proved require part_count > 0, every groups in chosen { groups.is_valid(part_count) }
+
+  claim succeeds == fit_together(chosen)
+  claim if succeeds {
+    result.part_count == part_count and result.coordinate_count() == part_count - 1
+  }
 
   var tree = Partition { part_count, branches: [], sizes: List.filled(part_count, 1), order: [] }
   var roots = List.filled_by(part_count, part => Size(part))
   var order = List.filled(chosen.size, Size(0))
+  proof parts_start_apart(roots, tree.sizes)
 
   // The tree grows upward, so a contrast has to come after those that are inside its groups.
   indexes = List.filled_by(chosen.size, index => index)
-  for index in indexes.sorted_by(at => chosen[at].numerator.size + chosen[at].denominator.size) {
-    groups = chosen[index]
-    numerator = tree.gather(groups.numerator, roots) else fail :crossing_contrast(index)
-    denominator = tree.gather(groups.denominator, roots) else fail :crossing_contrast(index)
-    order[index] = tree.branches.size
-    root = tree.join(numerator, denominator)
-    for part in groups.numerator + groups.denominator { roots[part] = root }
+  by_size = indexes.sorted_by(at => chosen[at].numerator.size + chosen[at].denominator.size)
+  spec sorted = by_size.map(index => chosen[index])
+  proof sorting_keeps_the_fit(chosen, by_size, sorted)
+  for step, index in by_size {
+    invariant tree.part_count == part_count and roots.size == part_count
+    invariant counts_parts(tree.sizes, roots)
+      and tree.branches.size + unique(roots).size == part_count
+    invariant joins_just(roots, sorted[..step]) and fit_together(sorted[..step])
+    invariant order.size == chosen.size
+      and every branch in order { step == 0 and branch == 0 or branch < tree.branches.size }
+
+    proof closed_groups_fit(roots, sorted, step)
+    spec before = roots
+    order[index] = tree.add_contrast(chosen[index], edit roots) else fail :crossing_contrast(index)
+    proof joining_one_more(before, roots, sorted, step)
   }
 
-  _ = tree.join_all(Set.of(roots).into_list())
+  tops = Set.of(roots).into_list()
+  proof same_members_same_size(tops, unique(roots))
+  _ = tree.join_all(tops)
   var all = Set.of(order)
-  for branch in reverse 0..tree.branches.size { all.put(branch) }
+  for branch in reverse 0..tree.branches.size {
+    invariant every other: Size {
+      all.has(other) == (order.has(other) or branch <= other < tree.branches.size)
+    }
+
+    all.put(branch)
+  }
+
+  prove every branch: Size { all.has(branch) == (branch < tree.branches.size) }
+  spec every_branch = all
   tree.order = all.into_list()
+  prove every branch: Size { tree.order.has(branch) == every_branch.has(branch) }
+  proof each_number_once(tree.order, tree.branches.size)
   tree
 }
 
-// Returns a node with exactly the group's parts below it, given the highest node above each part.
-// Returns none if the group holds only some of an earlier contrast. Their coordinates would then
-// depend on each other, and distances wouldn't be kept.
+// Returns the new branch, and makes it the root of the contrast's parts. `roots` has the highest
+// node above each part. Returns none if a group holds only some of an earlier contrast. Their
+// coordinates would then depend on each other, and distances wouldn't be kept.
+fn Partition.add_contrast(edit self, groups: Groups, edit roots: List<Size>) -> Size? {
+  proved require groups.is_valid(roots.size), counts_parts(@sizes, roots)
+
+  claim @part_count == old @part_count and roots.size == (old roots).size
+  claim (result is not none)
+    == (is_closed(groups.numerator, old roots) and is_closed(groups.denominator, old roots))
+  claim if result is some(branch) {
+    old @branches.size <= branch < @branches.size
+      and counts_parts(@sizes, roots)
+      and @branches.size + unique(roots).size == old @branches.size + unique(old roots).size
+      and is_joined(groups.parts(), old roots, roots)
+  }
+
+  spec sizes_before = @sizes
+  spec roots_before = roots
+  prove is_group(groups.numerator, roots.size) and is_group(groups.denominator, roots.size) by {
+    both_are_groups(groups, roots.size)
+  }
+
+  numerator = try @gather(groups.numerator, roots)
+  denominator = try @gather(groups.denominator, roots)
+  root = @join(numerator, denominator)
+  parts = groups.numerator + groups.denominator
+  for at, part in parts {
+    invariant is_moved(parts[..at], root, roots_before, roots)
+
+    roots[part] = root
+  }
+
+  proof moving_keeps_the_counts(groups, root, roots_before, roots, sizes_before, @sizes)
+  proof moving_removes_roots(groups, root, roots_before, roots)
+  @branches.size - 1
+}
+
+// Returns a node with exactly the group's parts below it, if the group is made of whole trees.
 fn Partition.gather(edit self, group: [Size], roots: [Size]) -> Size? {
+  proved require group.size > 0, is_group(group, roots.size), counts_parts(@sizes, roots)
+
+  claim @has_grown_from(old self)
+  claim (result is not none) == is_closed(group, roots)
+  claim if result is some(node) {
+    node < @sizes.size
+      and @sizes[node] == group.size
+      and @branches.size == old @branches.size + roots_of(group, roots).size - 1
+  }
+
   nodes = Set.of(group.map(part => roots[part])).into_list()
+  proof same_members_same_size(nodes, roots_of(group, roots))
+  proof closed_groups_fill_their_trees(group, nodes, roots, @sizes)
   if nodes.sum(node => @sizes[node]) != group.size { return none }
   @join_all(nodes)
 }
 
 // Joins neighbors in rounds, which keeps the tree shallow.
 fn Partition.join_all(edit self, take nodes: List<Size>) -> Size {
+  proved require nodes.size > 0, every node in nodes { node < @sizes.size }
+
+  claim @has_grown_from(old self) and @branches.size == old @branches.size + (old nodes).size - 1
+  claim result < @sizes.size and @sizes[result] == total_size(old nodes, old @sizes)
+
   while nodes.size > 1 {
     decreases nodes.size
+    invariant @has_grown_from(old self)
+      and nodes.size > 0
+      and every node in nodes { node < @sizes.size }
+    invariant @branches.size + nodes.size == old @branches.size + (old nodes).size
+    invariant total_size(nodes, @sizes) == total_size(old nodes, old @sizes)
 
+    spec start = self
     var joined = List<Size>()
-    for pair in 0..nodes.size / 2 { joined.push(@join(nodes[2 * pair], nodes[2 * pair + 1])) }
+    for pair in 0..nodes.size / 2 {
+      invariant @has_grown_from(start) and @branches.size == start.branches.size + pair
+      invariant joined.size == pair and every node in joined { node < @sizes.size }
+      invariant total_size(joined, @sizes) == total_size(nodes[..2 * pair], start.sizes)
+
+      spec sizes = @sizes
+      node = @join(nodes[2 * pair], nodes[2 * pair + 1])
+      proof growing_keeps_the_total(joined, sizes, @sizes)
+      prove total_size(nodes[..2 * pair + 2], start.sizes)
+        == total_size(nodes[..2 * pair], start.sizes) + @sizes[node]
+      joined.push(node)
+    }
+
     if nodes.size % 2 == 1 { joined.push(nodes[nodes.size - 1]) }
     nodes = joined
   }
@@ -71,6 +191,12 @@ fn Partition.join_all(edit self, take nodes: List<Size>) -> Size {
 }
 
 fn Partition.join(edit self, numerator: Size, denominator: Size) -> Size {
+  proved require numerator < @sizes.size, denominator < @sizes.size
+
+  claim @has_grown_from(old self) and @branches.size == old @branches.size + 1
+  claim result == old @sizes.size and @sizes == old @sizes + [@sizes[result]]
+  claim @sizes[result] == @sizes[numerator] + @sizes[denominator]
+
   @branches.push(Branch { numerator, denominator })
   @sizes.push(@sizes[numerator] + @sizes[denominator])
   @sizes.size - 1
@@ -78,6 +204,8 @@ fn Partition.join(edit self, numerator: Size, denominator: Size) -> Size {
 
 // Returns the groups that each coordinate contrasts.
 pub fn Partition.groups(self) -> List<Groups> {
+  claim result.size == @coordinate_count()
+
   var below = List.filled_by(@part_count, part => List.filled(1, Size(part)))
   for branch in @branches {
     below.push((below[branch.numerator] + below[branch.denominator]).sorted())
@@ -93,6 +221,8 @@ pub fn Partition.groups(self) -> List<Groups> {
 // logs.
 pub fn Partition.balances(self, logs: [Log]) -> List<F64> {
   require logs.size == @part_count
+
+  claim result.size == @coordinate_count()
 
   var sums = logs.map(log => i128(log))
   for branch in @branches { sums.push(sums[branch.numerator] + sums[branch.denominator]) }

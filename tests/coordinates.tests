@@ -139,3 +139,22 @@ expect Basis(["a", "b"]).coordinates(of([1.0])) fails :unmatched_part("b")
 expect Basis(["a", "b"]).composition(Coordinates([])) fails :wrong_coordinate_count(1)
 expect Basis(["a", "b"]).composition(Coordinates([F64.nan()])) fails :not_finite
 expect Basis(["a", "b"]).composition(Coordinates([each(491.0, -1.7e308)])) fails :too_extreme
+
+// A contrast isn't within one group of itself, whichever way round it's written.
+expect Basis(names, [
+  contrast("a", "b"),
+  each(contrast("a", "b"), contrast("b", "a")),
+]) fails :crossing_contrast(1)
+
+test "a basis of any size has one coordinate fewer than it has parts, and keeps distances" {
+  for count in 1..=40 {
+    labels = List.filled_by(count, at => "part {at}")
+    x = Composition(List.filled_by(count, at => (labels[at][..], F64(at + 1))))
+    y = Composition(List.filled_by(count, at => (labels[at][..], F64(at * at % 7 + 1))))
+    basis = Basis(labels)
+    (u, v) = (basis.coordinates(x), basis.coordinates(y))
+    expect u.values.size == count - 1
+    expect is_close(ordinary_distance(u.values, v.values), x.distance(y))
+    expect matches(basis.composition(u), List.filled_by(count, at => F64(at + 1)))
+  }
+}

@@ -1,0 +1,45 @@
+// Lemmas for the claims in basis.stet.
+
+part of composition
+
+spec fn are_positions_of(positions: [Size], names: [Text], whole: Parts) -> Bool {
+  positions.size == names.size and every at, position in positions {
+    position < whole.size() and whole.name_at(position) == names[at]
+  }
+}
+
+spec fn locates(groups: Groups, contrast: Contrast, whole: Parts) -> Bool {
+  are_positions_of(groups.numerator, contrast.numerator, whole)
+    and are_positions_of(groups.denominator, contrast.denominator, whole)
+}
+
+proof fn positions_nest_as_names_do(
+  a: Groups,
+  b: Groups,
+  one: Contrast,
+  other: Contrast,
+  whole: Parts,
+) {
+  require locates(a, one, whole), locates(b, other, whole)
+
+  claim a.is_clear_of(b) == one.is_clear_of(other)
+
+  positions_overlap_as_names_do(a.parts(), b.numerator, one.names(), other.numerator, whole)
+  positions_overlap_as_names_do(a.parts(), b.denominator, one.names(), other.denominator, whole)
+  positions_overlap_as_names_do(a.parts(), b.parts(), one.names(), other.names(), whole)
+}
+
+proof fn positions_overlap_as_names_do(
+  a: [Size],
+  b: [Size],
+  one: [Text],
+  other: [Text],
+  whole: Parts,
+) {
+  require are_positions_of(a, one, whole), are_positions_of(b, other, whole)
+
+  claim a.all(part => b.has(part)) == one.all(name => other.has(name))
+  claim a.all(part => not b.has(part)) == one.all(name => not other.has(name))
+
+  prove every at, part in a { b.has(part) == other.has(one[at]) }
+}
