@@ -68,7 +68,6 @@ pub fn forecasting_keeps_records(
   back = basis.composition(basis.coordinates(forecast)) catch _ { return proof_only(true) }
   (_, sample) = samples[index]
   (before, after) = (sample.replacements(), back.replacements())
-  prove has_all(back.records_due(), sample.records_due())
   proof_only(sample.has_met_collision() or back.has_met_collision() or has_all(after, before))
 }
 

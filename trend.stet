@@ -138,7 +138,6 @@ fn TimeAxis.spanning(times: [F64]) -> TimeAxis fails Problem {
 
   var earliest = F64.infinity(), latest = -F64.infinity()
   for at, time in times {
-    invariant every done in times[..at] { done.is_finite() and earliest <= done <= latest }
     invariant if at == 0 {
       earliest == F64.infinity() and latest == -F64.infinity()
     } else {

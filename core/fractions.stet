@@ -117,6 +117,5 @@ proof fn one_more_share(shares: F64, sizes: F64, size: F64, total: F64, count: I
 
   claim (shares + size / total - (sizes + size) / total).abs() <= F64(count + 1) * 1e-15
 
-  prove sizes / total <= 1.001
   prove shares <= 2.0
 }

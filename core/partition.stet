@@ -115,19 +115,11 @@ fn Partition.add_contrast(edit self, groups: Groups, edit roots: List<Size>) -> 
 
   spec sizes_before = @sizes
   spec roots_before = roots
-  prove is_group(groups.numerator, roots.size) and is_group(groups.denominator, roots.size) by {
-    both_are_groups(groups, roots.size)
-  }
 
   numerator = try @gather(groups.numerator, roots)
   denominator = try @gather(groups.denominator, roots)
   root = @join(numerator, denominator)
-  parts = groups.numerator + groups.denominator
-  for at, part in parts {
-    invariant is_moved(parts[..at], root, roots_before, roots)
-
-    roots[part] = root
-  }
+  for part in groups.numerator + groups.denominator { roots[part] = root }
 
   proof moving_keeps_the_counts(groups, root, roots_before, roots, sizes_before, @sizes)
   proof moving_removes_roots(groups, root, roots_before, roots)
@@ -172,15 +164,9 @@ fn Partition.join_all(edit self, take nodes: List<Size>) -> Size {
     var joined = List<Size>()
     for pair in 0..nodes.size / 2 {
       invariant @has_grown_from(start) and @branches.size == start.branches.size + pair
-      invariant joined.size == pair and every node in joined { node < @sizes.size }
       invariant total_size(joined, @sizes) == total_size(nodes[..2 * pair], start.sizes)
 
-      spec sizes = @sizes
-      node = @join(nodes[2 * pair], nodes[2 * pair + 1])
-      proof growing_keeps_the_total(joined, sizes, @sizes)
-      prove total_size(nodes[..2 * pair + 2], start.sizes)
-        == total_size(nodes[..2 * pair], start.sizes) + @sizes[node]
-      joined.push(node)
+      joined.push(@join(nodes[2 * pair], nodes[2 * pair + 1]))
     }
 
     if nodes.size % 2 == 1 { joined.push(nodes[nodes.size - 1]) }

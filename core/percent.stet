@@ -16,8 +16,6 @@ fn entry(name: Str, tenths: Int) -> Text {
 
   claim result.starts_with(name + " ") and tenths_in(result.bytes[name.size + 1..]) == tenths
 
-  proof int_reads_back(tenths / 10, 0)
-  proof int_reads_back(tenths % 10, 0)
   "{name} {tenths / 10}.{tenths % 10}%"
 }
 

@@ -7,13 +7,6 @@ proof fn unpairing_keeps_records(samples: [(F64, Composition)]) {
     samples.map(((_, sample)) => sample).flat_map(sample => sample.records_due()),
     samples.flat_map(((_, sample)) => sample.records_due()),
   )
-
-  flat_map_same(
-    samples.map(((_, sample)) => sample),
-    sample => sample.records_due(),
-    samples,
-    ((_, sample)) => sample.records_due(),
-  )
 }
 
 proof fn column_is_one_part(

@@ -23,23 +23,4 @@ proof fn positions_nest_as_names_do(
   require locates(a, one, whole), locates(b, other, whole)
 
   claim a.is_clear_of(b) == one.is_clear_of(other)
-
-  positions_overlap_as_names_do(a.parts(), b.numerator, one.names(), other.numerator, whole)
-  positions_overlap_as_names_do(a.parts(), b.denominator, one.names(), other.denominator, whole)
-  positions_overlap_as_names_do(a.parts(), b.parts(), one.names(), other.names(), whole)
-}
-
-proof fn positions_overlap_as_names_do(
-  a: [Size],
-  b: [Size],
-  one: [Text],
-  other: [Text],
-  whole: Parts,
-) {
-  require are_positions_of(a, one, whole), are_positions_of(b, other, whole)
-
-  claim a.all(part => b.has(part)) == one.all(name => other.has(name))
-  claim a.all(part => not b.has(part)) == one.all(name => not other.has(name))
-
-  prove every at, part in a { b.has(part) == other.has(one[at]) }
 }

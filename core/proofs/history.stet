@@ -62,8 +62,6 @@ proof fn fingerprints_tell_records_apart(a: Trie, b: Trie) {
     }
 
     if one.content is :fork(a_low, a_high) and other.content is :fork(b_low, b_high) {
-      prove spelled_half(a_low) == spelled_half(b_low)
-      prove spelled_half(a_high) == spelled_half(b_high)
       fingerprints_tell_records_apart(a_low, b_low)
       fingerprints_tell_records_apart(a_high, b_high)
     }
@@ -88,19 +86,10 @@ proof fn record_reads_back(a: Replacement, b: Replacement, message: [u8]) {
 
   text_reads_back(a.sample, b.sample, message)
   text_reads_back(a.part, b.part, message[8 + a.sample.size..])
-  number_reads_back(a.value.bits(), b.value.bits(), message[17 + a.sample.size + a.part.size..])
 }
 
 proof fn text_reads_back(a: Str, b: Str, message: [u8]) {
   require spelled_text(a).is_prefix_of(message), spelled_text(b).is_prefix_of(message)
-
-  claim a == b
-
-  number_reads_back(u64(a.size), u64(b.size), message)
-}
-
-proof fn number_reads_back(a: u64, b: u64, message: [u8]) {
-  require a.le_bytes().is_prefix_of(message), b.le_bytes().is_prefix_of(message)
 
   claim a == b
 }

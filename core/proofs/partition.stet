@@ -126,14 +126,6 @@ proof fn parts_start_apart(roots: [Size], sizes: [Size]) {
   }
 }
 
-proof fn growing_keeps_the_total(nodes: [Size], before: [Size], after: [Size]) {
-  require before.is_prefix_of(after), every node in nodes { node < before.size }
-
-  claim total_size(nodes, after) == total_size(nodes, before)
-
-  sum_same(nodes, node => after.get(node) else 0, node => before.get(node) else 0)
-}
-
 proof fn sizes_add_up(nodes: [Size], roots: [Size], sizes: [Size]) {
   require counts_parts(sizes, roots),
     nodes.all_distinct(node => node),
@@ -144,7 +136,6 @@ proof fn sizes_add_up(nodes: [Size], roots: [Size], sizes: [Size]) {
   if nodes.last() is some(last) {
     others = nodes[..nodes.size - 1]
     sizes_add_up(others, roots, sizes)
-    prove not others.has(last)
     one_more_tree(nodes, others, last, roots)
   }
 }
@@ -195,7 +186,6 @@ proof fn moving_keeps_the_counts(
   claim counts_parts(sizes, after) and is_joined(groups.parts(), before, after)
 
   prove is_closed(groups.parts(), before)
-  prove every node in before { node != root }
 
   same_members_same_size(parts_under([root], after), groups.parts().map(part => Int(part)))
   prove every node in after {
@@ -204,7 +194,6 @@ proof fn moving_keeps_the_counts(
     }
   } by {
     prove every other in 0..after.size { (after[other] == node) == (before[other] == node) }
-    same_members_same_size(parts_under([node], after), parts_under([node], before))
   }
 }
 
@@ -221,11 +210,13 @@ proof fn moving_removes_roots(groups: Groups, root: Size, before: [Size], after:
 
   both_are_groups(groups, before.size)
   (top, bottom) = (roots_of(groups.numerator, before), roots_of(groups.denominator, before))
+
+  // The groups are whole trees, so the roots that go are just those of their parts.
   prove every part, node in before { top.has(node) == groups.numerator.has(part) }
+
+  // The same goes for the denominator.
   prove every part, node in before { bottom.has(node) == groups.denominator.has(part) }
   prove every node in top { before.has(node) and not bottom.has(node) }
-  prove every node in bottom { before.has(node) }
-  prove after[groups.numerator[0]] == root
   prove every node in after {
     not top.has(node) and not bottom.has(node) and (node == root or before.has(node))
   }
@@ -270,32 +261,6 @@ proof fn closed_means_clear(roots: [Size], done: [Groups], next: Groups) {
 
   claim (is_closed(next.numerator, roots) and is_closed(next.denominator, roots))
     == done.all(groups => groups.is_clear_of(next))
-
-  both_are_groups(next, roots.size)
-  closed_means_whole_contrasts(roots, done, next.numerator)
-  closed_means_whole_contrasts(roots, done, next.denominator)
-  prove every groups in done {
-    groups.is_clear_of(next)
-      == (is_in_or_out(groups, next.numerator) and is_in_or_out(groups, next.denominator))
-  }
-}
-
-spec fn is_in_or_out(groups: Groups, group: [Size]) -> Bool {
-  groups.parts().all(part => group.has(part)) or groups.parts().all(part => not group.has(part))
-}
-
-proof fn closed_means_whole_contrasts(roots: [Size], done: [Groups], group: [Size]) {
-  require joins_just(roots, done),
-    is_group(group, roots.size),
-    every groups in done { groups.is_valid(roots.size) }
-
-  claim is_closed(group, roots) == done.all(groups => is_in_or_out(groups, group))
-
-  prove every groups in done {
-    every a in groups.parts() {
-      every b in groups.parts() { roots[a] == roots[b] }
-    }
-  }
 }
 
 proof fn a_larger_one_is_not_inside(larger: Groups, smaller: Groups, part_count: Int) {
@@ -322,6 +287,4 @@ proof fn joining_one_more(before: [Size], after: [Size], sorted: [Groups], step:
   require is_closed(sorted[step].numerator, before), is_closed(sorted[step].denominator, before)
 
   claim joins_just(after, sorted[..step + 1])
-
-  prove is_closed(sorted[step].parts(), before)
 }

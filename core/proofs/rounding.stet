@@ -18,7 +18,6 @@ proof fn whole_quotas_stay(counts: [Int], weights: [FineWeight], at: Int, total:
   unit = weights.sum()
   excesses = range_list(0, counts.size).map(i => excess(counts.get(i) else 0, weights, i, total))
   linear_sum(excesses, counts, weights, unit, total)
-  prove excesses.sum() == 0
   near_the_mean(excesses, at, unit + unit / 1_000_000_000)
 }
 
@@ -39,7 +38,6 @@ proof fn near_the_mean(values: [Int], at: Int, reach: Int) {
 
   claim -(values.size - 1) * reach <= values.size * values[at] <= (values.size - 1) * reach
 
-  sum_without(values, at, value => value)
   sum_bounds(values.without(at), value => value, values[at] - reach, values[at] + reach)
 }
 
@@ -48,8 +46,6 @@ proof fn weights_keep_their_ratio(weight: Weight, top: Weight, size: F64, total:
   require stands_for(weight, size / total), stands_for(top, 1.0 / total)
 
   claim is_scaled_from(weight, top, size)
-
-  prove top > 0
 
   errors_stay_small(
     F64(weight) / F64(heaviest),
@@ -67,6 +63,4 @@ proof fn errors_stay_small(part: F64, top: F64, exact_part: F64, exact_top: F64,
   require (top - exact_top).abs() <= 1e-18 + exact_top * 1e-15
 
   claim (top * size - part).abs() <= 4e-18 + part * 5e-15
-
-  prove (top * size - exact_top * size).abs() <= 1.5e-18 + exact_top * size * 1.5e-15
 }
