@@ -108,7 +108,7 @@ fn whole_weights(weights: [F64]) -> List<Weight> fails Problem {
   claim if succeeds {
     every top, largest in weights {
       if weights.all(weight => weight <= largest) {
-        every at, weight in weights {
+        rounding.is_above_average(result[top], weights.size) and every at, weight in weights {
           rounding.is_scaled_from(result[at], result[top], weight / largest)
         }
       }
@@ -130,7 +130,24 @@ fn whole_weights(weights: [F64]) -> List<Weight> fails Problem {
   if largest == 0.0 { fail :no_samples }
 
   // Each is divided by the largest first, since their plain sum could overflow.
-  rounding.weights_of(weights.map(weight => weight / largest))
+  relative = weights.map(weight => weight / largest)
+
+  // The prover only finds these facts about dividing floats now and then.
+  prove every at, weight in weights {
+    identical(relative[at], weight / largest)
+      and 0.0 <= relative[at] <= 1.0
+      and (weight != 0.0 or relative[at] == 0.0)
+      and (weight != largest or relative[at] == 1.0)
+  } by {
+    dividing_by_the_largest(weight, largest)
+  }
+
+  // A weight that's no less than the others is this one.
+  prove every top in weights {
+    if weights.all(weight => weight <= top) { identical(top, largest) }
+  }
+
+  rounding.weights_of(relative)
 }
 
 spec fn are_valid_weights(weights: [F64]) -> Bool {

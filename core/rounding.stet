@@ -47,7 +47,12 @@ pub fn weights_of(sizes: [F64]) -> List<Weight> {
     }
   }
 
+  claim every top, largest in sizes {
+    if largest == 1.0 { is_above_average(result[top], sizes.size) }
+  }
+
   total = fractions.total_of(sizes)
+  proof the_largest_is_above_average(weight_of(1.0 / total), total, sizes.size)
   weights = sizes.map(size => weight_of(size / total))
   prove every top, largest in sizes {
     every at, size in sizes {
@@ -174,6 +179,12 @@ pub spec fn stands_for(weight: Weight, fraction: F64) -> Bool {
 pub spec fn is_scaled_from(weight: Weight, top: Weight, fraction: F64) -> Bool {
   part = F64(weight) / F64(heaviest)
   top > 0 and (F64(top) / F64(heaviest) * fraction - part).abs() <= 4e-18 + part * 5e-15
+}
+
+// Whether a weight is about `heaviest / count` or more. The largest has to be, or all of them could
+// be so small that `is_scaled_from` would say little.
+pub spec fn is_above_average(weight: Weight, count: Size) -> Bool {
+  F64(weight) / F64(heaviest) * F64(count) >= 0.99
 }
 
 // How far `count` is above its quota, where one unit is `weights.sum()`.

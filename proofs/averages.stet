@@ -78,3 +78,11 @@ proof fn weighted_sum_is_at_least(
     weighted_sum_is_at_least(samples[..samples.size - 1], weights, a, b, least)
   }
 }
+
+proof fn dividing_by_the_largest(weight: F64, largest: F64) {
+  require 0.0 <= weight <= largest, largest > 0.0, largest.is_finite()
+
+  claim 0.0 <= weight / largest <= 1.0
+  claim if weight == 0.0 { weight / largest == 0.0 }
+  claim if weight == largest { weight / largest == 1.0 }
+}

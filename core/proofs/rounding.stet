@@ -64,3 +64,11 @@ proof fn errors_stay_small(part: F64, top: F64, exact_part: F64, exact_top: F64,
 
   claim (top * size - part).abs() <= 4e-18 + part * 5e-15
 }
+
+proof fn the_largest_is_above_average(top: Weight, total: F64, count: Size) {
+  require 1.0 <= total <= F64(count), count <= 1 << 48, stands_for(top, 1.0 / total)
+
+  claim is_above_average(top, count)
+
+  prove F64(top) / F64(heaviest) * total >= 0.99
+}
