@@ -71,25 +71,62 @@ or make new `Coordinates(values)`, and convert them back.
 ## What's proved
 
 Ratios are stored as logarithms in fixed point, so adding and dropping don't round. These hold for
-every call that returns:
+every call that returns. The numbers are those of the rules in NOTES.md.
 
-- The numbers from `round` add up to exactly the chosen total, and none is negative. Each is within
-  one unit of its part's quota. Working out the quotas from the stored ratios is only tested.
-- Any part can be dropped unless it's the only one, and `ratio` then gives exactly the same answer
-  for any two of the others.
-- `Composition(amounts)` refuses every zero. `replacing_zeros` accepts one only if the policy covers
-  it, and stores one record for each zero and for nothing else. Looking up the policy's value, using
-  it, listing the records and merging those of several samples are only tested.
-- `add` multiplies, and `subtract` divides, the ratios of parts that have the same names. They fail
-  only if the names differ or the result is too extreme, and each undoes the other exactly.
-- `mean`, and `interpolate` from 0 to 1, always have an answer for samples that have the same parts.
+1. **Valid shares.** However a value was made, each of its n shares is above 0 and at most 1, and
+   adding them up as floats gives 1 to within n times 4e-15. This rests on two checks at run time,
+   which are listed below. `mean`, `weighted_mean`, and `interpolate` from 0 to 1, always have an
+   answer for valid weights and samples that have the same parts. No ratio in a mean is outside
+   the range that it has in the samples.
+2. **Rounding.** The numbers from `round` add up to exactly the chosen total, and none is negative.
+   The spare units go to the largest remainders, to a billionth of a unit. Each number is within one
+   unit of its quota, and within 1 - 1/n of a unit but for that billionth, so a quota of 20 is shown
+   as 20 if there are fewer than a billion parts. Quotas come from whole-number weights, which are in
+   proportion to `shares()` to about 15 digits, or to 2e-18 of the whole. The printed percentages are
+   the numbers of `round(1000)`, so they add up to 100.0.
+3. **Dropping.** Any part can be dropped unless it's the only one, and `ratio` then gives exactly the
+   same answer for any two of the others.
+4. **Zeros.** `Composition(amounts)` refuses every zero. `replacing_zeros` accepts one only if the
+   policy covers it, and its `replacements()` are then one record for each zero and nothing else.
+   Every later result lists all the records of the values that it was computed from, and no others,
+   **unless SHA-256 has a collision.** Merging skips records that both sides have, and knows them by
+   their hash. The proof shows that a call which lost a record would have met two different messages
+   with the same SHA-256, and no such pair is known.
+5. **Undoing.** `add` multiplies ratios, and `subtract` divides them. They fail only if the names
+   differ or the result is too extreme, and each undoes the other exactly.
+6. **Names.** `add`, `subtract`, `interpolate`, `distance`, both means, trends and `coordinates` look
+   each part up by its name, and refuse values whose names differ. A mean's stored logs are the
+   weighted mean of the samples', to their last bit, with weights that are first turned into whole
+   numbers in nearly the same proportions. `interpolate` is exact at 0 and at 1.
+7. **Coordinates.** `Basis` accepts exactly those contrasts that have two groups of known parts,
+   with no group empty and no part repeated, and of which any two are apart or nested as described
+   above. It has n - 1 contrasts, gives n - 1 coordinates, and refuses any other number of them.
 
 ## What's only tested
 
-Whatever is worked out in floats is compared with the textbook formulas, on generated inputs: turning
-amounts into ratios and back into positive shares (to about 15 digits), the values of means, scaling,
-interpolation, distances, trends and coordinates. So are the choice of which parts are rounded up,
-and the printed percentages. test/large.stet runs the main calls on 100,000 parts and on 100,000 samples.
+Whatever is worked out in floats is compared with the textbook formulas, on generated inputs:
 
-The limit of 2^1000 is checked on every call that makes new shares. Indexes and overflow are checked
-at run time where the compiler hasn't ruled them out.
+- Turning amounts into ratios, and ratios into shares, to about 15 digits. The proof only puts each
+  ratio between the right two powers of two.
+- That a rounded part is near its share times the total. The proof gives the two halves of that,
+  in 2 above, and doesn't join them.
+- The values of scaling, of interpolation between its ends, of distances and of trends.
+- That coordinates convert back and keep distances, and that the first ones are the chosen contrasts.
+
+These are only tested too:
+
+- That valid amounts are accepted, and that scaling, extending a line and converting from coordinates
+  only fail when they have to.
+- Looking up a policy's value for a zero, and using it.
+- The order of the records, and how many times each is listed.
+- How ties in rounding are broken.
+
+test/large.stet runs the main calls on 100,000 parts and on 100,000 samples.
+
+## What's checked at run time
+
+- The limit of 2^1000, on every call that makes new shares.
+- Two of std's functions that a proof can't follow, on every call that reads shares or weighs
+  samples. `exp2` of a fraction has to be from 1 to 2, and `exact_sum` has to be near the plain sum
+  and from 1 to n. If one weren't, the call would panic.
+- Indexes and overflow, where the compiler hasn't ruled them out.
