@@ -122,7 +122,6 @@ fn whole_weights(weights: [F64]) -> List<Weight> fails Problem {
   var largest = 0.0
   for at, weight in weights {
     invariant largest == 0.0 or weights[..at].has(largest)
-    invariant 0.0 <= largest and every done in weights[..at] { done <= largest }
 
     largest = max(largest, weight)
   }

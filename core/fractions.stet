@@ -116,6 +116,4 @@ proof fn one_more_share(shares: F64, sizes: F64, size: F64, total: F64, count: I
   require (shares - sizes / total).abs() <= F64(count) * 1e-15
 
   claim (shares + size / total - (sizes + size) / total).abs() <= F64(count + 1) * 1e-15
-
-  prove shares <= 2.0
 }

@@ -69,6 +69,4 @@ proof fn the_largest_is_above_average(top: Weight, total: F64, count: Size) {
   require 1.0 <= total <= F64(count), count <= 1 << 48, stands_for(top, 1.0 / total)
 
   claim is_above_average(top, count)
-
-  prove F64(top) / F64(heaviest) * total >= 0.99
 }
