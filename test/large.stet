@@ -1,14 +1,22 @@
 // Runs each call on a whole with very many parts, and on very many samples that each had a zero.
 // Anything that took time in proportion to the square of either would never finish.
 
-import composition { Basis, Composition, Contrast, Trend }
+import composition { Basis, Composition, Contrast, Problem, Trend }
 import math
+import tasks
 
 const count = 100_000
 
-fn check<E>(what: Str, is_right: fn() -> Bool fails E) fails E {
+fn check(what: Str, is_right: concurrent fn() -> Bool fails Problem) {
   start = Clock.monotonic()
-  if not is_right() { panic("wrong answer: {what}") }
+  has_passed = tasks.isolated(
+    limits: tasks.Limits { cpu: :total(60s) },
+    () => is_right(),
+  ) catch tasks.StopReport(report) {
+    panic("{what}: {report}")
+  }
+
+  if not has_passed { panic("wrong answer: {what}") }
   Console.print("{what}: {(Clock.monotonic() - start).ms()} ms")
 }
 
@@ -56,6 +64,13 @@ fn many_samples() {
     changes = samples.map(((_, sample)) => sample.subtract(center))
     average = composition.mean(changes)
     average.ratio("b", "a").is_near(1.0, 1e-12) and average.replacements().size == count
+  })
+
+  check("changes from another group's mean", () => {
+    wholes = samples.map(((_, sample)) => sample)
+    baseline = composition.mean(wholes[..count / 2])
+    average = composition.mean(wholes[count / 2..].map(sample => sample.subtract(baseline)))
+    average.ratio("b", "a").is_near(1.41421, 1e-5) and average.replacements().size == count
   })
 }
 
