@@ -63,6 +63,11 @@ not much smaller than that would be zero as a float.
 Each replacement is recorded with its `sample`, `part`, `unit` and `value`. The records follow the
 sample into every mean, forecast and set of coordinates that's computed from it.
 
+A mean or a trend is cheap to use however many records it has, for up to 64 large ones in one
+result. A value that you build up one sample at a time, such as a running average, isn't: combining
+it with other data can cost time and memory for each of its records. If it has thousands and you use
+it many times, use `composition.mean([average])` in its place, which has exactly the same shares.
+
 **Coordinates.** A basis turns n shares into n - 1 numbers that can vary freely (isometric
 log-ratios). The contrasts that you choose come first, and the rest are filled in. Two contrasts must
 have no part in common, or else one must lie within a single group of the other. Edit the `values`
@@ -121,7 +126,8 @@ These are only tested too:
 - The order of the records, and how many times each is listed.
 - How ties in rounding are broken.
 
-test/large.stet runs the main calls on 100,000 parts and on 100,000 samples.
+test/large.stet runs the main calls on 100,000 parts and on 100,000 samples. test/combining.stet
+limits the time and memory that it takes to use a mean or a trend with many records.
 
 ## What's checked at run time
 

@@ -70,17 +70,14 @@ fn mean_by(samples: [Composition], weights: [Weight]) -> Composition fails Probl
   }
 
   first = samples.first() else fail :no_samples
-  var rows = List<List<Log>>(), all = History.empty()
+  var rows = List<List<Log>>()
   for at, sample in samples {
     invariant rows.size == at and every row in rows { row.size == first.parts.size() }
     invariant every i, row in rows {
       every part, log in row { log == samples[i].log_named(first.parts.name_at(part)) }
     }
 
-    invariant identical(all.due, samples[..at].flat_map(done => done.records_due()))
-
     rows.push(sample.logs_for(first.parts))
-    all = all.merged(sample.history)
   }
 
   prove every part in 0..first.parts.size() {
@@ -90,6 +87,7 @@ fn mean_by(samples: [Composition], weights: [Weight]) -> Composition fails Probl
     column_is_one_part(rows, samples, weights, part, first.parts.name_at(part))
   }
 
+  all = History.of_mean(samples.map(sample => sample.history))
   center = Composition { parts: first.parts, ratios: Ratios.mean(rows, weights), history: all }
   proof a_mean_lies_among_its_samples(center, samples, weights)
   center

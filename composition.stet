@@ -43,8 +43,11 @@ pub fn Composition.replacing_zeros(
   sample: Str,
 ) -> Composition fails Problem {
   claim if succeeds {
-    zeros.are_records_of(result.replacements(), amounts, policy, sample)
-      and identical(result.records_due(), result.replacements())
+    zeros.are_records_of(result.records_due(), amounts, policy, sample)
+  }
+
+  claim if succeeds and result.replacements() returns listed {
+    identical(listed, result.records_due())
   }
 
   parts = Parts(amounts.map(((name, _)) => name))
@@ -318,9 +321,12 @@ pub spec fn Composition.has_ratios_of(self, other: Composition) -> Bool {
 // The records of every sample that this value was computed from, which `replacements` has to list.
 pub spec fn Composition.records_due(self) -> [Replacement] { @history.due }
 
-// Whether computing this value ran into two different messages with the same SHA-256.
+// Whether computing this value, or listing its records, runs into two different messages with the
+// same SHA-256.
 pub spec fn Composition.has_met_collision(self) -> Bool {
-  claim if result { @history.collision is some(found) and found.is_real() }
+  claim if result {
+    @history.first_collision() is some(found) and found.is_real()
+  }
 
-  @history.collision is not none
+  @history.first_collision() is not none
 }

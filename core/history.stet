@@ -1,8 +1,12 @@
 // The records of replaced zeros that a value carries, from every sample that it was computed from.
 //
 // A mean may stand on a great many samples, and then be subtracted from each of them, so results
-// have to share their records. They're kept in an immutable binary trie, with a leaf for each
-// sample. Every node has a fingerprint of its contents, and a merge skips what both sides have.
+// have to share their records. They're kept in immutable binary tries, with a leaf for each sample.
+// Every node has a fingerprint of its contents, and a merge skips what both sides have.
+//
+// A merge still costs time and memory for each sample that only one side has. That's too much to
+// spend on every call when, say, each sample is moved from one group's mean to another's. So a
+// mean's trie is kept whole, as a bundle beside the others, until the records are listed.
 //
 // No proof can show that SHA-256 never gives two messages the same fingerprint. What's proved is
 // that a record can't be lost in any other way, since a merge that lost one could name the two.
@@ -22,8 +26,20 @@ pub Replacement is Shown {
   }
 }
 
+// Fewer samples than this are quick enough to merge.
+const smallest_bundle = 32
+
+// Past this, the bundles are merged into one, so that a long loop can't pile them up.
+const most_bundles = 64
+
+// A mean of more values than this keeps no more bundles than this. That leaves room to combine it
+// with another, which would otherwise merge them all on each call.
+const most_in_large_mean = 24
+
+// A sample may be in several of the tries.
 pub type History {
-  trie: Trie,
+  loose: Trie,
+  bundles: List<Trie>,
   // The records of every sample that went into this history, with repeats.
   pub readonly due: ProofOnly<List<Replacement>>,
   // The first collision that a merge has run into. None has ever been found, by anyone.
@@ -32,7 +48,7 @@ pub type History {
   claim if @collision is some(found) {
     found.is_real()
   } else {
-    have_same_records(@trie.listed(), @due)
+    have_same_records(@loose.listed() + listed_in(@bundles), @due)
   }
 
 pub spec data Collision { one: List<u8>, other: List<u8> }
@@ -51,7 +67,12 @@ pub spec fn have_same_records(a: [Replacement], b: [Replacement]) -> Bool {
 
 type Trie { root: Frozen<Node>? }
 
-type Node { fingerprint: [u8; 32], content: Content, message: ProofOnly<List<u8>> }
+type Node {
+  fingerprint: [u8; 32],
+  sample_count: Int,
+  content: Content,
+  message: ProofOnly<List<u8>>,
+}
   claim @message.size <= 1 << 48
   claim @fingerprint == sha256_of(@message) and describes(@message, @content)
 
@@ -61,7 +82,7 @@ type Content = sample(List<Replacement>) | fork(Trie, Trie)
 pub fn History.empty() -> History {
   claim result.due.is_empty() and result.collision is none and result.records().is_empty()
 
-  History { trie: Trie.empty(), due: proof_only([]), collision: proof_only(none) }
+  History { loose: Trie.empty(), bundles: [], due: proof_only([]), collision: proof_only(none) }
 }
 
 // The amounts only go into the fingerprint, so that two samples with one name aren't taken for one.
@@ -69,7 +90,7 @@ pub fn History.of_sample(amounts: [(Str, F64)], take records: List<Replacement>)
   proved require every record in records { record.sample == records[0].sample }
 
   claim identical(result.due, old records) and result.collision is none
-  claim identical(result.records(), old records)
+  claim if result.records() returns listed { identical(listed, old records) }
 
   if records.is_empty() { return History.empty() }
   var message = List<u8>()
@@ -93,7 +114,8 @@ pub fn History.of_sample(amounts: [(Str, F64)], take records: List<Replacement>)
 
   spec due = records
   History {
-    trie: Trie.of(:sample(records), message),
+    loose: Trie.of(:sample(records), message),
+    bundles: [],
     due: proof_only(due),
     collision: proof_only(none),
   }
@@ -110,22 +132,117 @@ pub fn History.merged(self, other: History) -> History {
   claim identical(result.due, @due + other.due)
   claim if result.collision is none { @collision is none and other.collision is none }
 
-  (trie, found) = @trie.merged(other.trie, 0)
+  (loose, found_in_loose) = @loose.merged(other.loose, 0)
+  (bundles, found_in_bundles) = gathered(copy @bundles + other.bundles, most_bundles)
   History {
-    trie,
+    loose,
+    bundles,
     due: proof_only(@due + other.due),
-    collision: proof_only(@collision else other.collision else found),
+    collision: proof_only(
+      @collision else other.collision else found_in_loose else found_in_bundles
+    ),
   }
+}
+
+// Merges the histories of a mean's samples. If it has many loose ones, they become a bundle.
+pub fn History.of_mean(histories: [History]) -> History {
+  claim identical(result.due, histories.flat_map(history => history.due))
+
+  proof histories_hold_what_is_due(histories)
+  var (loose, found_in_loose) = merge_all(histories.map(history => history.loose))
+  var tries = histories.flat_map(history => history.bundles)
+  if loose.sample_count() >= smallest_bundle { tries.push(replace(edit loose, Trie.empty())) }
+  most = if histories.size > most_in_large_mean { most_in_large_mean } else { most_bundles }
+  (bundles, found_in_bundles) = gathered(tries, most)
+  History {
+    loose,
+    bundles,
+    due: proof_only(histories.flat_map(history => history.due)),
+    collision: proof_only(collision_in(histories) else found_in_loose else found_in_bundles),
+  }
+}
+
+// The first collision that building this history or listing its records runs into.
+pub spec fn History.first_collision(self) -> Collision? {
+  claim if result is some(found) { found.is_real() }
+
+  @collision else @as_one_trie().1
 }
 
 // Returns the records in order of their samples' names, and then as the parts were given.
 pub fn History.records(self) -> List<Replacement> {
-  claim if @collision is none { have_same_records(result, @due) }
+  claim if @first_collision() is none { have_same_records(result, @due) }
 
   var records = List<Replacement>()
-  @trie.add_records_to(edit records)
+  @as_one_trie().0.add_records_to(edit records)
   records.sort_by(record => record.sample[..])
   records
+}
+
+fn History.as_one_trie(self) -> (Trie, ProofOnly<Collision?>) {
+  claim if @bundles.is_empty() { identical(result.0, @loose) }
+  claim if result.1 is some(found) {
+    found.is_real()
+  } else {
+    have_same_records(result.0.listed(), @loose.listed() + listed_in(@bundles))
+  }
+
+  if @bundles.is_empty() { return (@loose, proof_only(none)) }
+  merge_all([@loose] + @bundles)
+}
+
+// Returns each bundle once, or all of them as one if there are more than `most`.
+fn gathered(bundles: [Trie], most: Size) -> (List<Trie>, ProofOnly<Collision?>) {
+  claim if result.1 is some(found) {
+    found.is_real()
+  } else {
+    have_same_records(listed_in(result.0), listed_in(bundles))
+  }
+
+  var distinct = List<Trie>(), positions = Map<[u8; 32], Size>()
+  var collision: ProofOnly<Collision?> = proof_only(none)
+  for at, bundle in bundles {
+    invariant every fingerprint, position in positions {
+      position < distinct.size and distinct[position].root?.fingerprint == fingerprint
+    }
+
+    invariant if collision is some(found) {
+      found.is_real()
+    } else {
+      have_same_records(listed_in(distinct), listed_in(bundles[..at]))
+    }
+
+    node = bundle.root else continue
+    if positions.get(node.fingerprint) is some(position) {
+      proof fingerprints_tell_records_apart(distinct[position], bundle)
+      collision = proof_only(collision else collision_between(distinct[position], bundle))
+    } else {
+      positions[node.fingerprint] = distinct.size
+      distinct.push(bundle)
+    }
+  }
+
+  if distinct.size <= most { return (distinct, collision) }
+  (all, found) = merge_all(distinct)
+  ([all], proof_only(collision else found))
+}
+
+// Merges neighbors first. Taking the tries one by one would be quadratic if they were large, and
+// each had one sample of its own.
+fn merge_all(tries: [Trie]) -> (Trie, ProofOnly<Collision?>) {
+  decreases tries.size
+
+  claim if result.1 is some(found) {
+    found.is_real()
+  } else {
+    have_same_records(result.0.listed(), listed_in(tries))
+  }
+
+  if tries.size <= 1 { return (tries.first() else Trie.empty(), proof_only(none)) }
+  (early, found_early) = merge_all(tries[..tries.size / 2])
+  (late, found_late) = merge_all(tries[tries.size / 2..])
+  (all, found) = early.merged(late, 0)
+  (all, proof_only(found_early else found_late else found))
 }
 
 fn Trie.empty() -> Trie { Trie { root: none } }
@@ -134,8 +251,17 @@ fn Trie.of(take content: Content, message: [u8]) -> Trie {
   proved require describes(message, content)
 
   fingerprint = sha256.sha256(message)
-  Trie { root: Frozen.of(Node { fingerprint, content, message: proof_only(message) }) }
+  sample_count = match content {
+    :sample(_) => 1
+    :fork(low, high) => low.sample_count() + high.sample_count()
+  }
+
+  Trie {
+    root: Frozen.of(Node { fingerprint, sample_count, content, message: proof_only(message) }),
+  }
 }
+
+fn Trie.sample_count(self) -> Int { @root?.sample_count else 0 }
 
 fn Trie.fork(take low: Trie, take high: Trie) -> Trie {
   claim identical(result.listed(), (old low).listed() + (old high).listed())

@@ -7,7 +7,14 @@ import tasks
 
 const count = 10_000
 
-type Summary = plain_mean | weighted | forecast | mean_of_means | running_average
+type Summary =
+  | plain_mean
+  | weighted
+  | forecast
+  | mean_of_20_means
+  | mean_of_50_means
+  | running_average
+
 type Use = change_from_one | move_between_two | shrink_toward_two | compare_two
 
 fn group(name: Str) -> List<Composition> {
@@ -32,7 +39,8 @@ fn Summary.of(self, samples: [Composition]) -> Composition {
     :plain_mean => mean(samples)
     :weighted => weighted_mean(numbered(samples))
     :forecast => Trend.fit(numbered(samples)).at(0.0)
-    :mean_of_means => mean(samples.chunks(count / 20).map(some_samples => mean(some_samples)))
+    :mean_of_20_means => mean(samples.chunks(count / 20).map(chunk => mean(chunk)))
+    :mean_of_50_means => mean(samples.chunks(count / 50).map(chunk => mean(chunk)))
 
     // A running average has to go through `mean` to be as cheap to use as the others.
     :running_average => mean([running_averages(samples)[samples.size]])

@@ -1,4 +1,4 @@
-import composition { Composition, ZeroPolicy }
+import composition { Composition, ZeroPolicy, mean }
 import ./helpers {
   Sample, is_close, is_valid, matches, named, names, of, recorded_samples, with_a_zero,
 }
@@ -100,7 +100,7 @@ test "however values are combined, no record is lost or repeated" (steps: List<(
 test "large histories that overlap are merged" {
   days = List.filled_by(900, at => "day {at.zero_pad(3)}")
   samples = days.map(day => with_a_zero(day))
-  (early, late) = (composition.mean(samples[..600]), composition.mean(samples[300..].reversed()))
+  (early, late) = (mean(samples[..600]), mean(samples[300..].reversed()))
   expect recorded_samples(late.subtract(early)) == days
 }
 
@@ -114,7 +114,43 @@ test "samples are told apart by any one of their names, amounts and replacements
     Composition.replacing_zeros([("b", 0.0), ("ab", 1.0)], :share(0.5), sample: "x"),
   ]
 
-  listed = composition.mean(samples[..] + samples).replacements()
+  listed = mean(samples[..] + samples).replacements()
   expect listed.size == samples.size
   for sample in samples { expect listed.has(sample.replacements()[0]) }
+}
+
+type Day = Int where 0 <= it <= 100
+type Step = average_days(Slot, Day, Day) | average_slots(Slot, [Slot; 3]) | combine(Slot, Slot)
+
+test "nor is a record lost or repeated when large means are combined" (steps: List<Step>) {
+  days = List.filled_by(201, at => "day {at.zero_pad(3)}")
+  samples = days.map(day => with_a_zero(day))
+  var wholes = List.filled_by(12, at => mean(samples[at * 10..at * 10 + 40]))
+  var model = List.filled_by(12, at => Set.of(days[at * 10..at * 10 + 40]))
+  for step in steps {
+    (to, whole, due) = match step {
+      :average_days(slot, first, more) =>
+        (slot, mean(samples[first..=first + more]), Set.of(days[first..=first + more]))
+      :average_slots(slot, from) =>
+        (slot, mean(from.map(at => wholes[at])), Set.of(from.flat_map(at => model[at].keys())))
+      :combine(slot, from) =>
+        (slot, wholes[slot].interpolate(wholes[from], 0.5), model[slot].union(model[from]))
+    }
+
+    expect recorded_samples(whole) == due.keys().sorted()
+    wholes[to] = whole
+    model[to] = due
+  }
+}
+
+test "any number of overlapping means can go into one value" {
+  days = List.filled_by(190, at => "day {at.zero_pad(3)}")
+  samples = days.map(day => with_a_zero(day))
+  windows = List.filled_by(151, at => mean(samples[at..at + 40]))
+  var running = samples[0]
+  for at, window in windows {
+    running = running.interpolate(window, 0.5)
+    expect recorded_samples(running) == days[..at + 40]
+    expect recorded_samples(mean(windows[..=at])) == days[..at + 40]
+  }
 }

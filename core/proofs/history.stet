@@ -10,6 +10,8 @@ spec fn Trie.listed(self) -> [Replacement] {
   }
 }
 
+spec fn listed_in(tries: [Trie]) -> [Replacement] { tries.flat_map(trie => trie.listed()) }
+
 // Whether this is the message that's hashed for a node's fingerprint.
 spec fn describes(message: [u8], content: Content) -> Bool {
   match content {
@@ -66,6 +68,29 @@ proof fn fingerprints_tell_records_apart(a: Trie, b: Trie) {
       fingerprints_tell_records_apart(a_high, b_high)
     }
   }
+}
+
+spec fn collision_in(histories: [History]) -> Collision? {
+  claim if result is some(found) {
+    found.is_real()
+  } else {
+    every history in histories { history.collision is none }
+  }
+
+  last = histories.last() else return none
+  collision_in(histories[..histories.size - 1]) else last.collision
+}
+
+proof fn histories_hold_what_is_due(histories: [History]) {
+  claim if collision_in(histories) is none {
+    have_same_records(
+      listed_in(histories.map(history => history.loose))
+        + listed_in(histories.flat_map(history => history.bundles)),
+      histories.flat_map(history => history.due),
+    )
+  }
+
+  if histories.size > 0 { histories_hold_what_is_due(histories[..histories.size - 1]) }
 }
 
 proof fn records_read_back(a: [Replacement], b: [Replacement], message: [u8]) {
