@@ -77,6 +77,11 @@ test "a tie between two tiny parts goes to the larger" {
   expect rounded(amounts, 2_941_126_289_915_904)[..3] == [0, 0, 1]
 }
 
+test "a tie goes to the larger part when the total is large" {
+  // The first two quotas are 6,360 and 31,360, each with 120/283 left over.
+  expect rounded([144.0, 710.0, 1410.0], 100_000) == [6360, 31_361, 62_279]
+}
+
 type Multiple = Int where 1 <= it <= 1_000_000
 
 test "quotas that are whole numbers are shown exactly" (amounts: [Count; 8], multiple: Multiple) {
