@@ -82,6 +82,32 @@ test "a tie goes to the larger part when the total is large" {
   expect rounded([144.0, 710.0, 1410.0], 100_000) == [6360, 31_361, 62_279]
 }
 
+// Rounds each quota down, and ranks what's left over, in exact arithmetic.
+fn exactly_rounded(amounts: [Int], total: Int) -> List<Int> {
+  whole = amounts.sum()
+  var counts = amounts.map(amount => amount * total / whole)
+  ranked = List
+    .filled_by(amounts.size, at => at)
+    .sorted_by(at => (-(amounts[at] * total % whole), -amounts[at], at))
+  for at in ranked[..total - counts.sum()] { counts[at] += 1 }
+  counts
+}
+
+type Steps = Int where 0 <= it <= 5
+
+test "every tie follows the rule, for totals up to a million" (
+  stride: Count,
+  smallest: Count,
+  steps: [Steps; 3],
+) {
+  // The whole is 20 strides, so if 20 divides the total, amounts that are strides apart will tie.
+  var amounts = steps.map(step => smallest % stride + 1 + step * stride)
+  amounts.push(20 * stride - amounts.sum())
+  for total in 320..=1_000_000 by 1420 {
+    expect rounded(amounts.map(amount => F64(amount)), total) == exactly_rounded(amounts, total)
+  }
+}
+
 type Multiple = Int where 1 <= it <= 1_000_000
 
 test "quotas that are whole numbers are shown exactly" (amounts: [Count; 8], multiple: Multiple) {
