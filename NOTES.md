@@ -17,8 +17,10 @@
 7. Converting to coordinates and back loses nothing but rounding, and keeps distances.
 
 ## Other rules
-- Rounding gives the spare units to the largest remainders. Remainders that agree to about a
-  billionth of a unit are a tie, which goes to the larger part, and then to the earlier one.
+- Rounding gives the spare units to the largest remainders. Remainders within half a billionth of a
+  unit of the cutoff are a tie, which goes to the larger part, and then to the earlier one. Above a
+  total of a million, the shares' 15 digits can't always show a tie between parts of different
+  sizes, so either may get the unit.
 - A total of 0 can be displayed, and a negative one is refused.
 - A result has its parts in the order of its first operand, or of the basis.
 - A whole may have just one part. Names are compared exactly, including their case.

@@ -2,6 +2,7 @@
 
 part proofs/rounding
 
+import sorted
 import ./fractions
 import ./ratios { Log }
 
@@ -17,9 +18,9 @@ pub const heaviest_fine = i128(heaviest) * fineness
 
 pub type FineWeight = i128 where 0 <= it <= heaviest_fine
 
-// Remainders are compared to about a billionth of a unit. Otherwise a tie, as between 12.5 and
-// 37.5, would be settled by the rounding error in the shares' last digits.
-const remainder_steps = 1 << 30
+// Remainders this close tie: half a billionth of a unit. Otherwise a tie, as between 12.5 and 37.5,
+// would be settled by the rounding error in the shares' last digits.
+const margins_in_a_unit = 2_000_000_000
 
 // Returns the weight for a fraction from 0 to 1.
 pub fn weight_of(fraction: F64) -> Weight {
@@ -98,23 +99,22 @@ pub fn apportion(weights: [FineWeight], logs: [Log], total: Int) -> List<Int> {
   }
 
   var counts = List<Int>(), remainders = List<i128>(), left = total
-  step = whole / remainder_steps
   for at, weight in weights {
     invariant counts.size == at and remainders.size == at and left == total - counts.sum()
     invariant 0 <= total * weights[..at].sum() - counts.sum() * whole <= at * whole
     invariant every i, count in counts { 0 <= total * weights[i] - count * whole < whole }
-    invariant every i, count in counts {
-      remainders[i] == (total * weights[i] - count * whole + step / 2) / step
-    }
+    invariant every i, count in counts { remainders[i] == total * weights[i] - count * whole }
 
     (count, remainder) = quota(total, weight, whole)
     counts.push(count)
-    remainders.push((remainder + step / 2) / step)
+    remainders.push(remainder)
     left -= count
   }
 
+  margin = whole / margins_in_a_unit
+  priorities = tied_at_cutoff(remainders, left, margin)
   var order = List.filled_by(weights.size, at => at)
-  order.sort_by(at => (-remainders[at], -logs[at]))
+  order.sort_by(at => (-priorities[at], -logs[at]))
 
   spec floors = counts
   for rank in 0..left {
@@ -128,22 +128,10 @@ pub fn apportion(weights: [FineWeight], logs: [Log], total: Int) -> List<Int> {
 
   prove every i in 0..counts.size {
     every j in 0..counts.size {
-      if counts[i] > floors[i] and counts[j] == floors[j] { remainders[i] >= remainders[j] }
+      if counts[i] > floors[i] and counts[j] == floors[j] { priorities[i] >= priorities[j] }
     }
   } by {
     prove order.has(i) and order.has(j)
-  }
-
-  prove every i in 0..counts.size {
-    every j in 0..counts.size {
-      excess(counts[i], weights, i, total) - excess(counts[j], weights, j, total) < whole + step
-    }
-  } by {
-    close_remainders(
-      total * weights[i] - floors[i] * whole,
-      total * weights[j] - floors[j] * whole,
-      step,
-    )
   }
 
   prove every at, count in counts { keeps_whole_quota(count, weights, at, total) } by {
@@ -151,6 +139,24 @@ pub fn apportion(weights: [FineWeight], logs: [Log], total: Int) -> List<Int> {
   }
 
   counts
+}
+
+// Makes the remainders equal if they're within `margin` of the largest that gets no spare unit.
+// Rounding each one by itself wouldn't do, since two that tie could round in opposite directions.
+fn tied_at_cutoff(remainders: [i128], spare_units: Int, margin: i128) -> List<i128> {
+  require margin >= 0
+
+  claim result.size == remainders.size
+  claim every i, a in remainders {
+    every j, b in remainders {
+      if result[i] >= result[j] { b - a <= 2 * margin }
+    }
+  }
+
+  var ranked = copy remainders
+  sorted.select_nth(edit ranked, spare_units, (a, b) => a > b)
+  cutoff = ranked[spare_units]
+  remainders.map(remainder => if (remainder - cutoff).abs() <= margin { cutoff } else { remainder })
 }
 
 // Divides `total * weight` by `whole`. It takes two steps, since that product can need 141 bits.

@@ -2,12 +2,6 @@
 
 part of rounding
 
-proof fn close_remainders(a: Int, b: Int, step: Int) {
-  require a >= 0, b >= 0, step > 0
-
-  claim if (a + step / 2) / step >= (b + step / 2) / step { b - a < step }
-}
-
 // The excesses add up to 0, and none is much more than a unit from another.
 proof fn whole_quotas_stay(counts: [Int], weights: [FineWeight], at: Int, total: Int) {
   require counts.size == weights.size, 0 <= at < counts.size, counts.sum() == total
