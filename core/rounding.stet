@@ -131,6 +131,7 @@ pub fn apportion(weights: [FineWeight], logs: [Log], total: Int) -> List<Int> {
       if counts[i] > floors[i] and counts[j] == floors[j] { priorities[i] >= priorities[j] }
     }
   } by {
+    // Both are in the order, and the one that got a unit came first.
     prove order.has(i) and order.has(j)
   }
 
