@@ -76,7 +76,8 @@ or make new `Coordinates(values)`, and convert them back.
 ## What's proved
 
 Ratios are stored as logarithms in fixed point, so adding and dropping don't round. These hold for
-every call that returns. The numbers are those of the rules in NOTES.md.
+every call that returns. They speak of the stored ratios: that those match the amounts you gave is
+only tested. The numbers are those of the rules in NOTES.md.
 
 1. **Valid shares.** However a value was made, each of its n shares is above 0 and at most 1, and
    adding them up as floats gives 1 to within n times 4e-15. This rests on two checks at run time,
@@ -111,8 +112,10 @@ every call that returns. The numbers are those of the rules in NOTES.md.
 
 Whatever is worked out in floats is compared with the textbook formulas, on generated inputs:
 
-- Turning amounts into ratios, and ratios into shares, to about 15 digits. The proof only puts each
-  ratio between the right two powers of two.
+- Turning amounts into stored ratios, under the right names, to about 15 digits. None of that is
+  proved.
+- Reading stored ratios back, as ratios or shares, to the same precision. The proof only puts each
+  between the right two powers of two.
 - That a rounded part is near its share times the total. The proof gives the two halves of that,
   in 2 above, and doesn't join them.
 - The values of scaling, of interpolation between its ends, of distances and of trends.
