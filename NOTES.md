@@ -3,6 +3,17 @@
 ## Open questions
 - SPEC.md doesn't say what happens when a trend or a scaling goes so far that a share is too small
   for a float. It's refused, since the alternative is to report a share of zero.
+- Should coordinates remember their basis? Today any basis of the right size converts them. Those of
+  a 94%, b 6% from `Basis(["a", "b"])` come back from `Basis(["b", "a"])` as b 94%, a 6%. The
+  alternative is to refuse them, unless they were made by `Coordinates(values)`.
+- Is "each replacement is recorded" met when two different samples have the same name and amounts?
+  Today they leave one record, like one sample that's used twice. The alternative is to list every
+  use, which repeats records whenever a mean is combined with its own samples.
+- Should `Coordinates(values)` be able to shed records? Today, numbers that go out to another tool
+  and come back that way have none. The alternative is to make the caller name their source.
+- Should rounding ties follow the rule above a total of a million? Today 1 : 13 : 1 of 100,000,000
+  gives the two spare units to the small parts. The alternative is a margin for ties that grows with
+  the total, so that remainders which really differ would count as ties more often.
 
 ## Rules that must always hold
 1. No average, trend or other result gives me a share that's negative, zero or not a number, and

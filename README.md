@@ -71,7 +71,8 @@ it many times, use `composition.mean([average])` in its place, which has exactly
 **Coordinates.** A basis turns n shares into n - 1 numbers that can vary freely (isometric
 log-ratios). The contrasts that you choose come first, and the rest are filled in. Two contrasts must
 have no part in common, or else one must lie within a single group of the other. Edit the `values`
-or make new `Coordinates(values)`, and convert them back.
+or make new `Coordinates(values)`, and convert them back with the same basis. Coordinates don't know
+their basis, so another one gives other shares, even if it only lists the parts in another order.
 
 ## What's proved
 
