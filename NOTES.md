@@ -1,19 +1,9 @@
 # Notes
 
 ## Open questions
-- SPEC.md doesn't say what happens when a trend or a scaling goes so far that a share is too small
-  for a float. It's refused, since the alternative is to report a share of zero.
 - Should coordinates remember their basis? Today any basis of the right size converts them. Those of
   a 94%, b 6% from `Basis(["a", "b"])` come back from `Basis(["b", "a"])` as b 94%, a 6%. The
   alternative is to refuse them, unless they were made by `Coordinates(values)`.
-- Is "each replacement is recorded" met when two different samples have the same name and amounts?
-  Today they leave one record, like one sample that's used twice. The alternative is to list every
-  use, which repeats records whenever a mean is combined with its own samples.
-- Should `Coordinates(values)` be able to shed records? Today, numbers that go out to another tool
-  and come back that way have none. The alternative is to make the caller name their source.
-- Should rounding ties follow the rule above a total of a million? Today 1 : 13 : 1 of 100,000,000
-  gives the two spare units to the small parts. The alternative is a margin for ties that grows with
-  the total, so that remainders which really differ would count as ties more often.
 
 ## Rules that must always hold
 1. No average, trend or other result gives me a share that's negative, zero or not a number, and
@@ -26,12 +16,13 @@
 5. A change that I add can be taken back, and leaves the shares that I started with.
 6. A part is only ever combined with the part that has the same name.
 7. Converting to coordinates and back loses nothing but rounding, and keeps distances.
+8. I can always list the records of a sample that I've just made, one for each zero.
 
 ## Other rules
 - Rounding gives the spare units to the largest remainders. Remainders within half a billionth of a
-  unit of the cutoff are a tie, which goes to the larger part, and then to the earlier one. Above a
-  total of a million, the shares' 15 digits can't always show a tie between parts of different
-  sizes, so either may get the unit.
+  unit of the cutoff are a tie, which goes to the larger part, and then to the earlier one.
+- Above a total of a million, a rounding tie between parts of different sizes may go either way,
+  since the shares' 15 digits can't always show it.
 - A total of 0 can be displayed, and a negative one is refused.
 - A result has its parts in the order of its first operand, or of the basis.
 - A whole may have just one part. Names are compared exactly, including their case.
@@ -40,8 +31,10 @@
   than the measured amounts, and `:amount_by_part` may name parts that the sample doesn't have.
 - A record stays when its part is dropped, its change is undone or its sample has a weight of 0.
 - Records are listed in order of their samples' names. A sample that's used several times is listed
-  once, and two count as the same only if their names, amounts and replacements are all the same.
-- `Coordinates(values)` starts with no records. To keep them, edit the `values` of existing ones.
+  once.
+- Two samples count as one if their names, amounts and replacements are all the same, and only then.
+- `Coordinates(values)` starts with no records.
 - A trend is the least squares line, and needs samples from at least two different times.
+- A result in which one part would be more than 2^1000 times another is refused.
 - Shares that are within rounding of the limit of 2^1000 may be refused on their way back from
   coordinates or from a trend.
