@@ -1,4 +1,4 @@
-import composition { Composition, ZeroPolicy, mean }
+import composition { Composition, Replacement, ZeroPolicy, mean }
 import ./helpers {
   Sample, is_close, is_valid, matches, named, names, of, recorded_samples, with_a_zero,
 }
@@ -48,6 +48,20 @@ test "replacing zeros leaves the other ratios alone" (sample: Sample, is_zero: [
       expect is_close(whole.ratio(names[at], "d"), amounts[at] / amounts[3])
     }
   }
+}
+
+test "a new sample lists a record for each of its zeros, in the order of the parts" {
+  parts = List.filled_by(300, at => "part {at}")
+  for count in 0..=300 {
+    amounts = [("measured", 1.0)] + parts[..count].map(part => (part[..], 0.0))
+    listed = Composition.replacing_zeros(amounts, :amount(0.5), sample: "wide").replacements()
+    expect listed
+      == parts[..count].map(part => Replacement { sample: "wide", part, unit: :amount, value: 0.5 })
+  }
+}
+
+test "two samples with the same name, amounts and replacements count as one" {
+  expect recorded_samples(with_a_zero("Monday").add(with_a_zero("Monday"))) == ["Monday"]
 }
 
 test "any floats give valid shares or are refused" (a: F64, b: F64, value: F64) {
