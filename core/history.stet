@@ -50,6 +50,7 @@ pub type History {
   } else {
     have_same_records(@loose.listed() + listed_in(@bundles), @due)
   }
+  claim @loose.belongs_at([]) and all_belong_at_top(@bundles)
 
 pub spec data Collision { one: List<u8>, other: List<u8> }
 
@@ -132,7 +133,7 @@ pub fn History.merged(self, other: History) -> History {
   claim identical(result.due, @due + other.due)
   claim if result.collision is none { @collision is none and other.collision is none }
 
-  (loose, found_in_loose) = @loose.merged(other.loose, 0)
+  (loose, found_in_loose) = @loose.merged(other.loose, 0, proof_only([]))
   (bundles, found_in_bundles) = gathered(copy @bundles + other.bundles, most_bundles)
   History {
     loose,
@@ -171,6 +172,9 @@ pub spec fn History.first_collision(self) -> Collision? {
 
 // Returns the records in order of their samples' names, and then as the parts were given.
 pub fn History.records(self) -> List<Replacement> {
+  // A trie is at most 256 deep, and the count would only overflow at 2^63 samples.
+  claim never panics except ["deep recursion", Content.sample_count]
+  claim terminates
   claim if @first_collision() is none { have_same_records(result, @due) }
 
   var records = List<Replacement>()
@@ -193,6 +197,9 @@ fn History.as_one_trie(self) -> (Trie, ProofOnly<Collision?>) {
 
 // Returns each bundle once, or all of them as one if there are more than `most`.
 fn gathered(bundles: [Trie], most: Size) -> (List<Trie>, ProofOnly<Collision?>) {
+  proved require all_belong_at_top(bundles)
+
+  claim all_belong_at_top(result.0)
   claim if result.1 is some(found) {
     found.is_real()
   } else {
@@ -202,6 +209,7 @@ fn gathered(bundles: [Trie], most: Size) -> (List<Trie>, ProofOnly<Collision?>) 
   var distinct = List<Trie>(), positions = Map<[u8; 32], Size>()
   var collision: ProofOnly<Collision?> = proof_only(none)
   for at, bundle in bundles {
+    invariant all_belong_at_top(distinct)
     invariant every fingerprint, position in positions {
       position < distinct.size and distinct[position].root?.fingerprint == fingerprint
     }
@@ -230,8 +238,10 @@ fn gathered(bundles: [Trie], most: Size) -> (List<Trie>, ProofOnly<Collision?>) 
 // Merges neighbors first. Taking the tries one by one would be quadratic if they were large, and
 // each had one sample of its own.
 fn merge_all(tries: [Trie]) -> (Trie, ProofOnly<Collision?>) {
+  proved require all_belong_at_top(tries)
   decreases tries.size
 
+  claim result.0.belongs_at([])
   claim if result.1 is some(found) {
     found.is_real()
   } else {
@@ -241,7 +251,7 @@ fn merge_all(tries: [Trie]) -> (Trie, ProofOnly<Collision?>) {
   if tries.size <= 1 { return (tries.first() else Trie.empty(), proof_only(none)) }
   (early, found_early) = merge_all(tries[..tries.size / 2])
   (late, found_late) = merge_all(tries[tries.size / 2..])
-  (all, found) = early.merged(late, 0)
+  (all, found) = early.merged(late, 0, proof_only([]))
   (all, proof_only(found_early else found_late else found))
 }
 
@@ -251,13 +261,16 @@ fn Trie.of(take content: Content, message: [u8]) -> Trie {
   proved require describes(message, content)
 
   fingerprint = sha256.sha256(message)
-  sample_count = match content {
-    :sample(_) => 1
-    :fork(low, high) => low.sample_count() + high.sample_count()
-  }
-
+  sample_count = content.sample_count()
   Trie {
     root: Frozen.of(Node { fingerprint, sample_count, content, message: proof_only(message) }),
+  }
+}
+
+fn Content.sample_count(self) -> Int {
+  match self {
+    :sample(_) => 1
+    :fork(low, high) => low.sample_count() + high.sample_count()
   }
 }
 
@@ -281,10 +294,19 @@ fn Trie.add_fingerprint_to(self, edit message: List<u8>) {
   if @root is some(node) { message.extend(node.fingerprint) }
 }
 
+// `path` has the turns that lead to both tries, from the top.
 // allow(deep-input): the depth is at most a fingerprint's 256 bits, and is about 20 in practice.
-fn Trie.merged(self, other: Trie, depth: Int) -> (Trie, ProofOnly<Collision?>) {
+fn Trie.merged(
+  self,
+  other: Trie,
+  depth: Int,
+  path: ProofOnly<List<Bool>>,
+) -> (Trie, ProofOnly<Collision?>) {
+  proved require depth == path.size, @belongs_at(path), other.belongs_at(path)
   decreases 256 - depth
 
+  claim terminates
+  claim result.0.belongs_at(path)
   claim if result.1 is some(found) {
     found.is_real()
   } else {
@@ -298,18 +320,18 @@ fn Trie.merged(self, other: Trie, depth: Int) -> (Trie, ProofOnly<Collision?>) {
     return (self, proof_only(collision_between(self, other)))
   }
 
-  if depth >= 256 {
-    panic("different fingerprints differ in one of their 256 bits")
-  }
-
-  (my_low, my_high) = halves(mine, depth)
-  (their_low, their_high) = halves(theirs, depth)
-  (low, found_low) = my_low.merged(their_low, depth + 1)
-  (high, found_high) = my_high.merged(their_high, depth + 1)
+  proof different_fingerprints_part_ways(mine.fingerprint, theirs.fingerprint, path)
+  (my_low, my_high) = halves(mine, depth, path)
+  (their_low, their_high) = halves(theirs, depth, path)
+  (low, found_low) = my_low.merged(their_low, depth + 1, proof_only(path + [false]))
+  (high, found_high) = my_high.merged(their_high, depth + 1, proof_only(path + [true]))
   (Trie.fork(low, high), proof_only(found_low else found_high))
 }
 
-fn halves(node: Frozen<Node>, depth: Int) -> (Trie, Trie) {
+fn halves(node: Frozen<Node>, depth: Int, path: ProofOnly<List<Bool>>) -> (Trie, Trie) {
+  proved require depth == path.size, depth < 256, Trie { root: node }.belongs_at(path)
+
+  claim result.0.belongs_at(path + [false]) and result.1.belongs_at(path + [true])
   claim identical(result.0.listed() + result.1.listed(), Trie { root: node }.listed())
 
   match node.content {

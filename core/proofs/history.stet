@@ -1,4 +1,5 @@
-// Why two tries with the same fingerprint hold the same records, unless SHA-256 has a collision.
+// Why two tries with the same fingerprint hold the same records, unless SHA-256 has a collision,
+// and why a merge never runs out of bits to divide them by.
 
 part of history
 
@@ -117,4 +118,41 @@ proof fn text_reads_back(a: Str, b: Str, message: [u8]) {
   require spelled_text(a).is_prefix_of(message), spelled_text(b).is_prefix_of(message)
 
   claim a == b
+}
+
+spec fn bit_of(fingerprint: [u8; 32], at: Int) -> Bool {
+  0 <= at < 256 and ((fingerprint[at / 8] >> (at % 8)) & 1) == 1
+}
+
+spec fn follows(fingerprint: [u8; 32], path: [Bool]) -> Bool {
+  every at, is_high in path { bit_of(fingerprint, at) == is_high }
+}
+
+// Whether each sample is where its fingerprint's bits lead, given the turns that lead to this trie.
+spec fn Trie.belongs_at(self, path: [Bool]) -> Bool {
+  node = @root else return true
+  match node.content {
+    :sample(_) => follows(node.fingerprint, path)
+    :fork(low, high) =>
+      path.size < 256 and low.belongs_at(path + [false]) and high.belongs_at(path + [true])
+  }
+}
+
+spec fn all_belong_at_top(tries: [Trie]) -> Bool {
+  every trie in tries { trie.belongs_at([]) }
+}
+
+proof fn different_fingerprints_part_ways(a: [u8; 32], b: [u8; 32], path: [Bool]) {
+  claim if a != b and follows(a, path) and follows(b, path) { path.size < 256 }
+
+  if path.size >= 256 and follows(a, path) and follows(b, path) {
+    prove every at in 0..32 { a[at] == b[at] } by {
+      prove every bit in 0..8 { bit_of(a, 8 * at + bit) == bit_of(b, 8 * at + bit) }
+      same_bits_same_byte(a[at], b[at])
+    }
+  }
+}
+
+proof fn same_bits_same_byte(a: u8, b: u8) {
+  claim if every bit in 0..8 { (((a >> bit) & 1) == 1) == (((b >> bit) & 1) == 1) } { a == b }
 }
