@@ -95,7 +95,9 @@ only tested. The numbers are those of the rules in NOTES.md.
 3. **Dropping.** Any part can be dropped unless it's the only one, and `ratio` then gives exactly the
    same answer for any two of the others.
 4. **Zeros.** `Composition(amounts)` refuses every zero. `replacing_zeros` accepts one only if the
-   policy covers it, and its `replacements()` are then one record for each zero and nothing else.
+   policy covers it, and its `replacements()` are then one record for each zero and nothing else, in
+   the order of the parts. A call of `replacements()` on any shares ends, and can't panic unless it
+   runs out of memory or stack, or counts 2^63 samples.
    Every later result lists all the records of the values that it was computed from, and no others,
    **unless SHA-256 has a collision.** Merging skips records that both sides have, and knows them by
    their hash. The proof shows that a call which lost a record would have met two different messages
@@ -128,7 +130,7 @@ These are only tested too:
 - That valid amounts are accepted, and that scaling, extending a line and converting from coordinates
   only fail when they have to.
 - Looking up a policy's value for a zero, and using it.
-- The order of the records, and how many times each is listed.
+- The order of the records of several samples, and how many times each is listed.
 - How ties in rounding are broken.
 
 test/large.stet runs the main calls on 100,000 parts and on 100,000 samples. test/combining.stet

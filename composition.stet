@@ -43,11 +43,8 @@ pub fn Composition.replacing_zeros(
   sample: Str,
 ) -> Composition fails Problem {
   claim if succeeds {
-    zeros.are_records_of(result.records_due(), amounts, policy, sample)
-  }
-
-  claim if succeeds and result.replacements() returns listed {
-    identical(listed, result.records_due())
+    zeros.are_records_of(result.replacements(), amounts, policy, sample)
+      and identical(result.records_due(), result.replacements())
   }
 
   parts = Parts(amounts.map(((name, _)) => name))
@@ -144,6 +141,8 @@ pub Composition is Shown {
 // The zeros that were replaced in this value, and in all those that it was computed from, in order
 // of their samples' names. A sample that was used several times is listed once.
 pub fn Composition.replacements(self) -> List<Replacement> {
+  claim never panics except ["deep recursion", history.Content.sample_count]
+  claim terminates
   claim @has_met_collision() or have_same_records(result, @records_due())
 
   @history.records()

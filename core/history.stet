@@ -91,7 +91,7 @@ pub fn History.of_sample(amounts: [(Str, F64)], take records: List<Replacement>)
   proved require every record in records { record.sample == records[0].sample }
 
   claim identical(result.due, old records) and result.collision is none
-  claim if result.records() returns listed { identical(listed, old records) }
+  claim identical(result.records(), old records)
 
   if records.is_empty() { return History.empty() }
   var message = List<u8>()
