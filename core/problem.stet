@@ -18,6 +18,7 @@ pub type Problem =
   | empty_group(Int)
   | crossing_contrast(Int)
   | wrong_coordinate_count(Int)
+  | another_basis
   | too_extreme
 
 pub Problem is Shown {
@@ -44,6 +45,7 @@ pub Problem is Shown {
         "the contrast at index {at} overlaps another, and neither is within one group of the other"
       :wrong_coordinate_count(expected) =>
         "the basis takes {expected.with_noun("coordinate", "coordinates")}"
+      :another_basis => "these coordinates were made by another basis"
       :too_extreme => "one part would be more than 2^1000 times another"
     }
   }
