@@ -99,6 +99,20 @@ pub fn Basis.composition(self, coordinates: Coordinates) -> Composition fails Pr
   Composition { parts: @parts, ratios: Ratios.from_floats(logs), history: coordinates.history }
 }
 
+pub spec fn Basis.has_same_parts(self, other: Basis) -> Bool {
+  every name: Text { @parts.names.has(name) == other.parts.names.has(name) }
+}
+
+// Whether each has the other's numerators and denominators, whatever the order within a group.
+pub spec fn are_same_contrasts(contrasts: [Contrast], others: [Contrast]) -> Bool {
+  contrasts.size == others.size and every at, contrast in contrasts {
+    every name: Text {
+      contrast.numerator.has(name) == others[at].numerator.has(name)
+        and contrast.denominator.has(name) == others[at].denominator.has(name)
+    }
+  }
+}
+
 spec fn Contrast.names(self) -> [Text] { @numerator + @denominator }
 
 // Whether neither group is empty, and each part is one of these and is only named once.

@@ -1,6 +1,6 @@
 // Laws that span several calls. This file is only here for its proofs, and can't be imported.
 
-import ./composition { Basis, Composition, Replacement, Trend }
+import ./composition { Basis, Composition, Replacement, Trend, are_same_contrasts }
 import ./core/history { has_record }
 
 // A change that could be added can always be taken back, and that gives exactly the first shares.
@@ -103,4 +103,27 @@ pub fn coordinates_ignore_order(
   before = basis.coordinates(whole) catch _ { return proof_only(true) }
   after = basis.coordinates(reordered) catch _ { return proof_only(false) }
   proof_only(identical(after.values, before.values))
+}
+
+// Whatever values they're given, coordinates are only converted by the same basis as made them.
+// With the right number of values, they're refused as another's just if the basis isn't the same.
+pub fn coordinates_belong_to_their_basis(
+  maker: Basis,
+  whole: Composition,
+  values: [F64],
+  basis: Basis,
+) -> ProofOnly<Bool> {
+  claim result
+
+  var coordinates = maker.coordinates(whole) catch _ { return proof_only(true) }
+  coordinates.values = values
+  (contrasts, makers) = (basis.contrasts(), maker.contrasts())
+  spec is_same = basis.has_same_parts(maker) and are_same_contrasts(contrasts, makers)
+  _ = basis.composition(coordinates) catch problem {
+    return proof_only(
+      (problem is :another_basis) == (values.size == contrasts.size and not is_same)
+    )
+  }
+
+  proof_only(is_same)
 }

@@ -83,7 +83,8 @@ test "every choice of three contrasts among four parts is sound or is refused" {
 
 type Side = Int where -1 <= it <= 1
 
-test "any basis keeps shares and distances" (rows: List<[Side; 8]>, a: [Count; 8], b: [Count; 8]) {
+// The rows' contrasts, but for any that doesn't fit with those before it.
+fn fitting(rows: [[Side; 8]]) -> List<Contrast> {
   var chosen = List<Contrast>()
   for row in rows {
     more = chosen + [contrast_of(row.map(side => Int(side)))]
@@ -91,6 +92,11 @@ test "any basis keeps shares and distances" (rows: List<[Side; 8]>, a: [Count; 8
     chosen = more
   }
 
+  chosen
+}
+
+test "any basis keeps shares and distances" (rows: List<[Side; 8]>, a: [Count; 8], b: [Count; 8]) {
+  chosen = fitting(rows)
   basis = Basis(names, chosen)
   expect basis.contrasts().size == 7 and basis.contrasts()[..chosen.size] == chosen
 
@@ -103,6 +109,87 @@ test "any basis keeps shares and distances" (rows: List<[Side; 8]>, a: [Count; 8
 
   expect ordinary_distance(u.values, v.values).is_near(x.distance(y), 1e-13)
   expect matches(basis.composition(u), a.map(count => F64(count)))
+}
+
+fn is_refused(basis: Basis, coordinates: Coordinates) -> Bool {
+  _ = basis.composition(coordinates) catch :another_basis { return true }
+  false
+}
+
+fn with_groups_reversed(contrasts: [Contrast]) -> List<Contrast> {
+  contrasts.map(groups => Contrast {
+    numerator: groups.numerator.reversed(),
+    denominator: groups.denominator.reversed(),
+  })
+}
+
+test "each basis of four parts converts its own coordinates, and refuses all the others'" {
+  all = List.filled_by(81, code => signs(code)).filter(row => row.has(1) and row.has(-1))
+  var made = List<Coordinates>(), twins = List<Basis>()
+  for code in 0..all.size.pow(3) {
+    chosen = [all[code % 50], all[code / 50 % 50], all[code / 2500]].map(row => contrast_of(row))
+    basis = Basis(names[..4], chosen) catch :crossing_contrast(_) { continue }
+    made.push(basis.coordinates(of([1.0, 20.0, 3.0, 0.5])))
+    twins.push(Basis(["c", "a", "d", "b"], with_groups_reversed(chosen)))
+  }
+
+  expect made.size == 720  // There are 120 trees, and 6 orders for each one's contrasts.
+  for i, coordinates in made {
+    for j, twin in twins { expect is_refused(twin, coordinates) == (i != j) }
+  }
+}
+
+fn as_sets(basis: Basis) -> List<(Set<Text>, Set<Text>)> {
+  basis.contrasts().map(groups => (Set.of(groups.numerator), Set.of(groups.denominator)))
+}
+
+type Place = Int where 0 <= it < 7
+
+type Change =
+  | reorder_parts(Place, Place)
+  | reorder_groups
+  | reorder_contrasts(Place, Place)
+  | flip(Place)
+  | leave_to_fill
+  | rename(Place)
+
+test "a basis that's changed step by step converts just while it's the same" (
+  rows: List<[Side; 8]>,
+  counts: [Count; 8],
+  changes: List<Change>,
+) {
+  maker = Basis(names, fitting(rows))
+  coordinates = maker.coordinates(of(counts.map(count => F64(count))))
+  var parts = copy names, chosen = maker.contrasts()
+  for change in changes {
+    match change {
+      :reorder_parts(i, j) => parts.swap(i, j + 1)
+      :reorder_groups => chosen = with_groups_reversed(chosen)
+      :reorder_contrasts(i, j) => chosen.swap(i, j)
+      :flip(at) => chosen[at] = Contrast {
+        numerator: chosen[at].denominator,
+        denominator: chosen[at].numerator,
+      }
+      :leave_to_fill => chosen.truncate(6)
+      :rename(at) => {
+        name = copy parts[at]
+        parts[at] = "{name}'"
+        for edit groups in chosen {
+          if groups.numerator.find(name) is some(i) { groups.numerator[i] = parts[at] }
+          if groups.denominator.find(name) is some(i) { groups.denominator[i] = parts[at] }
+        }
+      }
+    }
+
+    basis = Basis(parts, chosen)
+    chosen = basis.contrasts()
+    if Set.of(parts) == Set.of(names) and as_sets(basis) == as_sets(maker) {
+      back = basis.composition(coordinates)
+      expect back.names() == parts and matches(back.keep(names), counts.map(count => F64(count)))
+    } else {
+      expect is_refused(basis, coordinates)
+    }
+  }
 }
 
 test "extreme shares come back too" (sample: WideSample) {
