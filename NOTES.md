@@ -1,10 +1,5 @@
 # Notes
 
-## Open questions
-- Should coordinates remember their basis? Today any basis of the right size converts them. Those of
-  a 94%, b 6% from `Basis(["a", "b"])` come back from `Basis(["b", "a"])` as b 94%, a 6%. The
-  alternative is to refuse them, unless they were made by `Coordinates(values)`.
-
 ## Rules that must always hold
 1. No average, trend or other result gives me a share that's negative, zero or not a number, and
    my shares add up to the whole.
@@ -17,6 +12,8 @@
 6. A part is only ever combined with the part that has the same name.
 7. Converting to coordinates and back loses nothing but rounding, and keeps distances.
 8. I can always list the records of a sample that I've just made, one for each zero.
+9. Coordinates that a basis made are only ever converted by the same basis, and the same basis never
+   refuses them as another's.
 
 ## Other rules
 - Rounding gives the spare units to the largest remainders. Remainders within half a billionth of a
@@ -33,7 +30,9 @@
 - Records are listed in order of their samples' names. A sample that's used several times is listed
   once.
 - Two samples count as one if their names, amounts and replacements are all the same, and only then.
-- `Coordinates(values)` starts with no records.
+- `Coordinates(values)` starts with no records, and belongs to no basis.
+- Converting coordinates reports a wrong number of values first, then another basis, and then values
+  that aren't finite or are too extreme.
 - A trend is the least squares line, and needs samples from at least two different times.
 - A result in which one part would be more than 2^1000 times another is refused.
 - Shares that are within rounding of the limit of 2^1000 may be refused on their way back from

@@ -71,9 +71,19 @@ it many times, use `composition.mean([average])` in its place, which has exactly
 
 **Coordinates.** A basis turns n shares into n - 1 numbers that can vary freely (isometric
 log-ratios). The contrasts that you choose come first, and the rest are filled in. Two contrasts must
-have no part in common, or else one must lie within a single group of the other. Edit the `values`
-or make new `Coordinates(values)`, and convert them back with the same basis. Coordinates don't know
-their basis, so another one gives other shares, even if it only lists the parts in another order.
+have no part in common, or else one must lie within a single group of the other.
+
+Coordinates belong to the basis that made them, even once you've copied them, or edited or replaced
+their `values`. Only the same basis converts them back, and any other fails with `:another_basis`.
+Two bases are the same if they have the same parts, and `contrasts()` lists the same numerators and
+denominators in the same order. The order of the parts doesn't count, in the basis or within a
+group, but it does decide which contrasts are filled in. So `Basis(["a", "b"])`, which has a over b,
+isn't the same as `Basis(["b", "a"])`.
+
+`Coordinates(values)` have no records and belong to no basis. Any basis of the right size converts
+them, so the wrong one gives wrong shares and doesn't fail. When numbers come back from another
+tool, put them into the `values` of the coordinates that they came from, which keeps the records and
+the basis.
 
 ## What's proved
 

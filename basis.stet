@@ -7,14 +7,16 @@ pub data Contrast { numerator: List<Text>, denominator: List<Text> }
 
 // Converts n shares to n - 1 numbers that can vary freely, and back. Adding, scaling and distance
 // are the ordinary ones in those numbers, so any statistical method can be used on them.
-pub type Basis { parts: Parts, tree: Partition }
+pub type Basis { parts: Parts, tree: Partition, outline: Frozen<Outline> }
   claim @tree.part_count == @parts.size() and @tree.coordinate_count() == @parts.size() - 1
 
-// The values may be changed or replaced. The records of replaced zeros travel with them.
-pub type Coordinates { pub values: List<F64>, history: History }
+// The values may be changed or replaced. They keep the records of replaced zeros, and the outline
+// of the basis that made them.
+pub type Coordinates { pub values: List<F64>, history: History, maker: Frozen<Outline>? }
 
+// These have no records, and belong to no basis, so any of the right size converts them.
 pub fn Coordinates.new(values: [F64]) -> Coordinates {
-  Coordinates { values, history: History.empty() }
+  Coordinates { values, history: History.empty(), maker: none }
 }
 
 // The zeros that were replaced in the shares that these coordinates came from.
@@ -60,7 +62,9 @@ pub fn Basis.new(names: [Str], chosen: [Contrast] = []) -> Basis fails Problem {
     positions_nest_as_names_do(a, b, chosen[i], chosen[j], whole)
   }
 
-  Basis { parts: whole, tree: Partition(whole.size(), groups) }
+  tree = Partition(whole.size(), groups)
+  outline = Frozen.of(tree.outline(whole))
+  Basis { parts: whole, tree, outline }
 }
 
 // What each coordinate contrasts, including those that were added.
@@ -83,10 +87,15 @@ pub fn Basis.coordinates(self, whole: Composition) -> Coordinates fails Problem 
   claim if succeeds { result.values.size == whole.parts.size() - 1 }
   claim if succeeds { identical(result.history, whole.history) }
 
-  Coordinates { values: @tree.balances(whole.logs_for(@parts)), history: whole.history }
+  Coordinates {
+    values: @tree.balances(whole.logs_for(@parts)),
+    history: whole.history,
+    maker: @outline,
+  }
 }
 
-// The shares that have these coordinates, with their parts in the order of the basis.
+// The shares that have these coordinates, with their parts in the order of the basis. If a basis
+// made them, this one has to have the same parts and the same `contrasts()`.
 pub fn Basis.composition(self, coordinates: Coordinates) -> Composition fails Problem {
   claim (fails :wrong_coordinate_count(_)) == (coordinates.values.size != @parts.size() - 1)
   claim if succeeds { identical(result.parts, @parts) }
@@ -94,6 +103,7 @@ pub fn Basis.composition(self, coordinates: Coordinates) -> Composition fails Pr
 
   expected = @parts.size() - 1
   if coordinates.values.size != expected { fail :wrong_coordinate_count(expected) }
+  if coordinates.maker is some(maker) and maker != @outline { fail :another_basis }
   if coordinates.values.any(value => not value.is_finite()) { fail :not_finite }
   logs = @tree.logs(coordinates.values)
   Composition { parts: @parts, ratios: Ratios.from_floats(logs), history: coordinates.history }

@@ -7,7 +7,7 @@ part averages, basis, trend, proofs/averages, proofs/basis
 import math
 import ./core/fractions
 import ./core/history { History, have_same_records }
-import ./core/partition { Groups, Partition }
+import ./core/partition { Groups, Outline, Partition }
 import ./core/parts { Parts }
 import ./core/percent
 import ./core/problem

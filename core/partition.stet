@@ -3,6 +3,7 @@
 
 part proofs/partition
 
+import ./parts { Parts }
 import ./problem { Problem }
 import ./ratios { Log, natural_log_of_step }
 
@@ -21,6 +22,18 @@ pub type Partition {
   // The branch that gives each coordinate.
   order: List<Size>,
 }
+
+// A tree in terms that don't depend on the order of its parts, or on how it was built. It takes
+// room in proportion to the number of parts, which a list of the contrasts' groups wouldn't.
+pub type Outline {
+  // Each coordinate's numerator and denominator.
+  sides: List<(Side, Side)>,
+  // A part that's alone is on no side.
+  only_part: Text?,
+}
+
+// One part, or all the parts that another coordinate contrasts.
+type Side = part(Text) | coordinate(Size)
 
 pub spec fn Groups.parts(self) -> [Size] { @numerator + @denominator }
 
@@ -201,6 +214,29 @@ pub fn Partition.groups(self) -> List<Groups> {
     numerator: below[@branches[at].numerator],
     denominator: below[@branches[at].denominator],
   })
+}
+
+pub fn Partition.outline(self, parts: Parts) -> Outline {
+  var coordinates = List.filled(@branches.size, Size(0))
+  for coordinate, at in @order { coordinates[at] = coordinate }
+
+  Outline {
+    sides: @order.map(
+      at => (
+        side(@branches[at].numerator, parts, coordinates),
+        side(@branches[at].denominator, parts, coordinates),
+      )
+    ),
+    only_part: if parts.size() == 1 { parts.name_at(0) } else { none },
+  }
+}
+
+fn side(node: Size, parts: Parts, coordinates: [Size]) -> Side {
+  if node < parts.size() {
+    :part(parts.name_at(node))
+  } else {
+    :coordinate(coordinates[node - parts.size()])
+  }
 }
 
 // For groups of r and s parts, a balance is sqrt(rs / (r + s)) times the gap between their mean
