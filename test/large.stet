@@ -39,6 +39,21 @@ fn many_parts() {
     back = basis.composition(basis.coordinates(whole))
     basis.contrasts().size == count - 1 and back.distance(whole) < 1e-9
   })
+
+  // Listing the contrasts on each call, to compare them, would take minutes.
+  check("coordinates, 1,000 times through an equal basis", () => {
+    basis = Basis(names)
+    equal = Basis(names.reversed(), basis.contrasts())
+    coordinates = basis.coordinates(whole)
+    for _ in 0..1000 {
+      if not equal.composition(coordinates).ratio("part 6", "part 3").is_near(2.0, 1e-9) {
+        return false
+      }
+    }
+
+    _ = Basis(names.reversed()).composition(coordinates) catch :another_basis { return true }
+    false
+  })
 }
 
 fn many_samples() {
@@ -53,6 +68,14 @@ fn many_samples() {
   })
 
   check("trend", () => Trend.fit(samples).at(F64(3 * count)).ratio("b", "a").is_near(8.0, 1e-9))
+  check("coordinates through an equal basis", () => {
+    basis = Basis(["a", "b", "c"])
+    equal = Basis(["c", "b", "a"], basis.contrasts())
+    samples.all(
+      ((_, sample)) => equal.composition(basis.coordinates(sample)).distance(sample) < 1e-12
+    )
+  })
+
   check("moving average", () => {
     var average = samples[0].1
     for (_, sample) in samples { average = average.interpolate(sample, 0.1) }
