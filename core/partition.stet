@@ -22,6 +22,7 @@ pub type Partition {
   // The branch that gives each coordinate.
   order: List<Size>,
 }
+  claim @sizes.size == @part_count + @branches.size and is_forest(@branches, @part_count)
 
 // A tree in terms that don't depend on the order of its parts, or on how it was built. It takes
 // room in proportion to the number of parts, which a list of the contrasts' groups wouldn't.
@@ -57,13 +58,23 @@ pub spec fn fit_together(chosen: [Groups]) -> Bool {
 
 pub spec fn Partition.coordinate_count(self) -> Int { @order.size }
 
+// Whether the parts have become one tree, and each branch gives one coordinate.
+pub spec fn Partition.is_complete(self) -> Bool {
+  @branches.size == @part_count - 1
+    and @order.size == @branches.size
+    and is_group(@order, @branches.size)
+    and every branch in 0..@branches.size { @order.has(branch) }
+}
+
 // Builds a tree that has a branch for each chosen contrast, and whatever others it needs.
 pub fn Partition.new(part_count: Size, chosen: [Groups]) -> Partition fails Problem {
   proved require part_count > 0, every groups in chosen { groups.is_valid(part_count) }
 
   claim succeeds == fit_together(chosen)
   claim if succeeds {
-    result.part_count == part_count and result.coordinate_count() == part_count - 1
+    result.part_count == part_count
+      and result.coordinate_count() == part_count - 1
+      and result.is_complete()
   }
 
   var tree = Partition { part_count, branches: [], sizes: List.filled(part_count, 1), order: [] }
@@ -80,6 +91,7 @@ pub fn Partition.new(part_count: Size, chosen: [Groups]) -> Partition fails Prob
     invariant tree.part_count == part_count and roots.size == part_count
     invariant counts_parts(tree.sizes, roots)
       and tree.branches.size + unique(roots).size == part_count
+    invariant every root in roots { tree.is_top(root) }
     invariant joins_just(roots, sorted[..step]) and fit_together(sorted[..step])
     invariant order.size == chosen.size
       and every branch in order { step == 0 and branch == 0 or branch < tree.branches.size }
@@ -115,6 +127,11 @@ pub fn Partition.new(part_count: Size, chosen: [Groups]) -> Partition fails Prob
 // coordinates would then depend on each other, and distances wouldn't be kept.
 fn Partition.add_contrast(edit self, groups: Groups, edit roots: List<Size>) -> Size? {
   proved require groups.is_valid(roots.size), counts_parts(@sizes, roots)
+  proved require every root in roots { @is_top(root) }
+
+  claim if result is not none {
+    every root in roots { @is_top(root) }
+  }
 
   claim @part_count == old @part_count and roots.size == (old roots).size
   claim (result is not none)
@@ -129,11 +146,18 @@ fn Partition.add_contrast(edit self, groups: Groups, edit roots: List<Size>) -> 
   spec sizes_before = @sizes
   spec roots_before = roots
 
+  proof both_are_groups(groups, roots.size)
   numerator = try @gather(groups.numerator, roots)
   denominator = try @gather(groups.denominator, roots)
   root = @join(numerator, denominator)
+  prove every part, top in roots { groups.parts().has(part) or @is_top(top) } by {
+    prove roots_of(groups.numerator, roots).has(top) == groups.numerator.has(part)
+    prove roots_of(groups.denominator, roots).has(top) == groups.denominator.has(part)
+  }
+
   for part in groups.numerator + groups.denominator { roots[part] = root }
 
+  prove is_moved(groups.parts(), root, roots_before, roots)
   proof moving_keeps_the_counts(groups, root, roots_before, roots, sizes_before, @sizes)
   proof moving_removes_roots(groups, root, roots_before, roots)
   @branches.size - 1
@@ -142,7 +166,9 @@ fn Partition.add_contrast(edit self, groups: Groups, edit roots: List<Size>) -> 
 // Returns a node with exactly the group's parts below it, if the group is made of whole trees.
 fn Partition.gather(edit self, group: [Size], roots: [Size]) -> Size? {
   proved require group.size > 0, is_group(group, roots.size), counts_parts(@sizes, roots)
+  proved require every part in group { @is_top(roots[part]) }
 
+  claim if result is some(node) { @has_replaced_tops(old self, roots_of(group, roots), [node]) }
   claim @has_grown_from(old self)
   claim (result is not none) == is_closed(group, roots)
   claim if result is some(node) {
@@ -160,8 +186,11 @@ fn Partition.gather(edit self, group: [Size], roots: [Size]) -> Size? {
 
 // Joins neighbors in rounds, which keeps the tree shallow.
 fn Partition.join_all(edit self, take nodes: List<Size>) -> Size {
-  proved require nodes.size > 0, every node in nodes { node < @sizes.size }
+  proved require nodes.size > 0,
+    nodes.all_distinct(node => node),
+    every node in nodes { @is_top(node) }
 
+  claim @has_replaced_tops(old self, old nodes, [result])
   claim @has_grown_from(old self) and @branches.size == old @branches.size + (old nodes).size - 1
   claim result < @sizes.size and @sizes[result] == total_size(old nodes, old @sizes)
 
@@ -170,6 +199,7 @@ fn Partition.join_all(edit self, take nodes: List<Size>) -> Size {
     invariant @has_grown_from(old self)
       and nodes.size > 0
       and every node in nodes { node < @sizes.size }
+    invariant @has_replaced_tops(old self, old nodes, nodes)
     invariant @branches.size + nodes.size == old @branches.size + (old nodes).size
     invariant total_size(nodes, @sizes) == total_size(old nodes, old @sizes)
 
@@ -177,6 +207,7 @@ fn Partition.join_all(edit self, take nodes: List<Size>) -> Size {
     var joined = List<Size>()
     for pair in 0..nodes.size / 2 {
       invariant @has_grown_from(start) and @branches.size == start.branches.size + pair
+      invariant @has_replaced_tops(start, nodes[..2 * pair], joined)
       invariant total_size(joined, @sizes) == total_size(nodes[..2 * pair], start.sizes)
 
       joined.push(@join(nodes[2 * pair], nodes[2 * pair + 1]))
@@ -190,8 +221,9 @@ fn Partition.join_all(edit self, take nodes: List<Size>) -> Size {
 }
 
 fn Partition.join(edit self, numerator: Size, denominator: Size) -> Size {
-  proved require numerator < @sizes.size, denominator < @sizes.size
+  proved require @is_top(numerator), @is_top(denominator), numerator != denominator
 
+  claim @has_replaced_tops(old self, [numerator, denominator], [result])
   claim @has_grown_from(old self) and @branches.size == old @branches.size + 1
   claim result == old @sizes.size and @sizes == old @sizes + [@sizes[result]]
   claim @sizes[result] == @sizes[numerator] + @sizes[denominator]

@@ -13,6 +13,36 @@ spec fn Partition.has_grown_from(self, before: Partition) -> Bool {
   @part_count == before.part_count and before.sizes.is_prefix_of(@sizes)
 }
 
+spec fn Branch.has(self, node: Int) -> Bool { @numerator == node or @denominator == node }
+
+// Whether each branch has two different nodes that come before it, and that no other branch has.
+spec fn is_forest(branches: [Branch], part_count: Int) -> Bool {
+  every at, branch in branches {
+    branch.numerator < part_count + at
+      and branch.denominator < part_count + at
+      and branch.numerator != branch.denominator
+      and every before in 0..at {
+        not branches[before].has(branch.numerator) and not branches[before].has(branch.denominator)
+      }
+  }
+}
+
+// Whether no branch has this node yet.
+spec fn Partition.is_top(self, node: Int) -> Bool {
+  claim if result { node < @sizes.size }
+
+  node < @sizes.size and every branch in @branches { not branch.has(node) }
+}
+
+// Whether each of `made` is a top that's new or is one of `used`, and the other tops still are.
+spec fn Partition.has_replaced_tops(self, before: Partition, used: [Size], made: [Size]) -> Bool {
+  made.all_distinct(node => node)
+    and made.all(node => @is_top(node) and (node >= before.sizes.size or used.has(node)))
+    and every node: Size {
+      if before.is_top(node) and not used.has(node) { @is_top(node) }
+    }
+}
+
 spec fn unique(nodes: [Size]) -> [Size] {
   claim result.all_distinct(node => node)
   claim every node: Size { result.has(node) == nodes.has(node) }
