@@ -121,6 +121,11 @@ only tested. The numbers are those of the rules in NOTES.md.
 7. **Coordinates.** `Basis` accepts exactly those contrasts that have two groups of known parts,
    with no group empty and no part repeated, and of which any two are apart or nested as described
    above. It has n - 1 contrasts, gives n - 1 coordinates, and refuses any other number of them.
+8. **Listing records.** This is part of 4 above.
+9. **Coordinates and their basis.** Coordinates that a basis made are only converted by one with the
+   same parts and the same `contrasts()`, whatever values they've been given. If they have the right
+   number of values, they fail with `:another_basis` exactly when the basis isn't the same.
+   `Coordinates(values)` never do. The bases are compared exactly, and not by a hash.
 
 ## What's only tested
 
@@ -133,7 +138,8 @@ Whatever is worked out in floats is compared with the textbook formulas, on gene
 - That a rounded part is near its share times the total. The proof gives the two halves of that,
   in 2 above, and doesn't join them.
 - The values of scaling, of interpolation between its ends, of distances and of trends.
-- That coordinates convert back and keep distances, and that the first ones are the chosen contrasts.
+- That coordinates convert back, by their basis or an equal one, and keep distances, and
+  that the first ones are the chosen contrasts.
 
 These are only tested too:
 

@@ -9,6 +9,7 @@ pub data Contrast { numerator: List<Text>, denominator: List<Text> }
 // are the ordinary ones in those numbers, so any statistical method can be used on them.
 pub type Basis { parts: Parts, tree: Partition, outline: Frozen<Outline> }
   claim @tree.part_count == @parts.size() and @tree.coordinate_count() == @parts.size() - 1
+  claim @tree.is_complete() and @tree.has_outline(@parts, @outline.value)
 
 // The values may be changed or replaced. They keep the records of replaced zeros, and the outline
 // of the basis that made them.
@@ -16,6 +17,8 @@ pub type Coordinates { pub values: List<F64>, history: History, maker: Frozen<Ou
 
 // These have no records, and belong to no basis, so any of the right size converts them.
 pub fn Coordinates.new(values: [F64]) -> Coordinates {
+  claim result.maker is none
+
   Coordinates { values, history: History.empty(), maker: none }
 }
 
@@ -70,6 +73,12 @@ pub fn Basis.new(names: [Str], chosen: [Contrast] = []) -> Basis fails Problem {
 // What each coordinate contrasts, including those that were added.
 pub fn Basis.contrasts(self) -> List<Contrast> {
   claim result.size == @parts.size() - 1
+  claim every at, contrast in result {
+    every name: Text {
+      contrast.numerator.has(name) == @tree.has_name(@parts, @tree.numerator_of(at), name)
+        and contrast.denominator.has(name) == @tree.has_name(@parts, @tree.denominator_of(at), name)
+    }
+  }
 
   @tree.groups().map(groups => Contrast {
     numerator: groups.numerator.map(at => Text(@parts.name_at(at))),
@@ -85,7 +94,9 @@ pub fn Basis.coordinates(self, whole: Composition) -> Coordinates fails Problem 
   }
 
   claim if succeeds { result.values.size == whole.parts.size() - 1 }
-  claim if succeeds { identical(result.history, whole.history) }
+  claim if succeeds {
+    identical(result.history, whole.history) and result.is_from(self)
+  }
 
   Coordinates {
     values: @tree.balances(whole.logs_for(@parts)),
@@ -98,8 +109,21 @@ pub fn Basis.coordinates(self, whole: Composition) -> Coordinates fails Problem 
 // made them, this one has to have the same parts and the same `contrasts()`.
 pub fn Basis.composition(self, coordinates: Coordinates) -> Composition fails Problem {
   claim (fails :wrong_coordinate_count(_)) == (coordinates.values.size != @parts.size() - 1)
+  claim every maker: Basis {
+    if coordinates.is_from(maker) and coordinates.values.size == @parts.size() - 1 {
+      (fails :another_basis) == not @named().is_same_as(maker.named())
+    }
+  }
+
+  claim if coordinates.maker is none { never (fails :another_basis) }
   claim if succeeds { identical(result.parts, @parts) }
   claim if succeeds { identical(result.history, coordinates.history) }
+
+  prove every maker: Basis {
+    (maker.outline == @outline) == @named().is_same_as(maker.named())
+  } by {
+    partition.outlines_tell_trees_apart(@named(), maker.named())
+  }
 
   expected = @parts.size() - 1
   if coordinates.values.size != expected { fail :wrong_coordinate_count(expected) }
@@ -107,6 +131,14 @@ pub fn Basis.composition(self, coordinates: Coordinates) -> Composition fails Pr
   if coordinates.values.any(value => not value.is_finite()) { fail :not_finite }
   logs = @tree.logs(coordinates.values)
   Composition { parts: @parts, ratios: Ratios.from_floats(logs), history: coordinates.history }
+}
+
+spec fn Coordinates.is_from(self, basis: Basis) -> Bool {
+  @maker is some(outline) and outline == basis.outline
+}
+
+spec fn Basis.named(self) -> partition.Named {
+  partition.Named { tree: @tree, parts: @parts, outline: @outline.value }
 }
 
 pub spec fn Basis.has_same_parts(self, other: Basis) -> Bool {

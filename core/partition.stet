@@ -1,7 +1,7 @@
 // A binary tree over a whole's parts. Each branch contrasts the two groups of parts below it, and
 // gives one coordinate, which is known as a balance or an isometric log-ratio.
 
-part proofs/partition
+part proofs/partition, proofs/outline
 
 import ./parts { Parts }
 import ./problem { Problem }
@@ -235,10 +235,19 @@ fn Partition.join(edit self, numerator: Size, denominator: Size) -> Size {
 
 // Returns the groups that each coordinate contrasts.
 pub fn Partition.groups(self) -> List<Groups> {
+  proved require @is_complete()
+
   claim result.size == @coordinate_count()
+  claim every at, groups in result {
+    @is_group_under(groups.numerator, @numerator_of(at))
+      and @is_group_under(groups.denominator, @denominator_of(at))
+  }
 
   var below = List.filled_by(@part_count, part => List.filled(1, Size(part)))
-  for branch in @branches {
+  for at, branch in @branches {
+    invariant below.size == @part_count + at
+      and every node, group in below { @is_group_under(group, node) }
+
     below.push((below[branch.numerator] + below[branch.denominator]).sorted())
   }
 
@@ -249,8 +258,17 @@ pub fn Partition.groups(self) -> List<Groups> {
 }
 
 pub fn Partition.outline(self, parts: Parts) -> Outline {
+  proved require @is_complete(), parts.size() == @part_count
+
+  claim @has_outline(parts, result)
+
   var coordinates = List.filled(@branches.size, Size(0))
-  for coordinate, at in @order { coordinates[at] = coordinate }
+  for coordinate, at in @order {
+    invariant coordinates.size == @order.size
+      and every done in 0..coordinate { coordinates[@order[done]] == done }
+
+    coordinates[at] = coordinate
+  }
 
   Outline {
     sides: @order.map(
