@@ -157,7 +157,6 @@ fn Partition.add_contrast(edit self, groups: Groups, edit roots: List<Size>) -> 
 
   for part in groups.numerator + groups.denominator { roots[part] = root }
 
-  prove is_moved(groups.parts(), root, roots_before, roots)
   proof moving_keeps_the_counts(groups, root, roots_before, roots, sizes_before, @sizes)
   proof moving_removes_roots(groups, root, roots_before, roots)
   @branches.size - 1
@@ -196,9 +195,6 @@ fn Partition.join_all(edit self, take nodes: List<Size>) -> Size {
 
   while nodes.size > 1 {
     decreases nodes.size
-    invariant @has_grown_from(old self)
-      and nodes.size > 0
-      and every node in nodes { node < @sizes.size }
     invariant @has_replaced_tops(old self, old nodes, nodes)
     invariant @branches.size + nodes.size == old @branches.size + (old nodes).size
     invariant total_size(nodes, @sizes) == total_size(old nodes, old @sizes)

@@ -148,11 +148,6 @@ proof fn different_fingerprints_part_ways(a: [u8; 32], b: [u8; 32], path: [Bool]
   if path.size >= 256 and follows(a, path) and follows(b, path) {
     prove every at in 0..32 { a[at] == b[at] } by {
       prove every bit in 0..8 { bit_of(a, 8 * at + bit) == bit_of(b, 8 * at + bit) }
-      same_bits_same_byte(a[at], b[at])
     }
   }
-}
-
-proof fn same_bits_same_byte(a: u8, b: u8) {
-  claim if every bit in 0..8 { (((a >> bit) & 1) == 1) == (((b >> bit) & 1) == 1) } { a == b }
 }

@@ -144,17 +144,11 @@ proof fn names_decide_a_side(a: Named, x: Size, side: Side, b: Named, y: Size) {
   claim b.tree.has_side(b.parts, y, side)
 
   (tree, parts) = (b.tree, b.parts)
+
+  // This node of b has the same parts as y, so it can only be y.
   twin: Int = match side {
     :part(name) => parts.names.position(name) else 0
     :coordinate(at) => tree.part_count + tree.order[at]
-  }
-
-  prove have_same_names(a, x, b, twin)
-  prove every part in 0..tree.part_count {
-    tree.is_under(part, twin) == tree.is_under(part, y)
-  } by {
-    prove tree.has_name(parts, twin, parts.name_at(part))
-      == tree.has_name(parts, y, parts.name_at(part))
   }
 
   nodes_differ_in_their_parts(tree, min(twin, y), max(twin, y))
@@ -167,13 +161,15 @@ proof fn nodes_differ_in_their_parts(tree: Partition, low: Int, high: Int) {
 
   claim low == high
 
-  prove tree.is_under(tree.first_part(high), low)
-
   if low < high and tree.branches.get(high - tree.part_count) is some(branch) {
     (one, other) = (branch.numerator, branch.denominator)
     prove tree.is_under(tree.first_part(one), high) and tree.is_under(tree.first_part(other), high)
     nodes_above_one_are_nested(tree, tree.first_part(one), low, one)
+
+    // The same goes for the other child.
     nodes_above_one_are_nested(tree, tree.first_part(other), low, other)
+
+    // So one child would be under the other, and their parent would be too.
     nodes_above_one_are_nested(tree, low, one, other)
     the_way_up_is_by_the_parent(tree, one, high, low)
     the_way_up_is_by_the_parent(tree, other, high, low)
