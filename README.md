@@ -106,8 +106,7 @@ only tested. The numbers are those of the rules in NOTES.md.
    same answer for any two of the others.
 4. **Zeros.** `Composition(amounts)` refuses every zero. `replacing_zeros` accepts one only if the
    policy covers it, and its `replacements()` are then one record for each zero and nothing else, in
-   the order of the parts. A call of `replacements()` on any shares ends, and can't panic unless it
-   runs out of memory or stack, or counts 2^63 samples.
+   the order of the parts.
    Every later result lists all the records of the values that it was computed from, and no others,
    **unless SHA-256 has a collision.** Merging skips records that both sides have, and knows them by
    their hash. The proof shows that a call which lost a record would have met two different messages
@@ -121,7 +120,8 @@ only tested. The numbers are those of the rules in NOTES.md.
 7. **Coordinates.** `Basis` accepts exactly those contrasts that have two groups of known parts,
    with no group empty and no part repeated, and of which any two are apart or nested as described
    above. It has n - 1 contrasts, gives n - 1 coordinates, and refuses any other number of them.
-8. **Listing records.** This is part of 4 above.
+8. **Listing records.** `replacements()` on any shares always ends, and can't panic unless it runs
+   out of memory or stack, or counts 2^63 samples. For a new sample it gives the records in 4 above.
 9. **Coordinates and their basis.** Coordinates that a basis made are only converted by one with the
    same parts and the same `contrasts()`, whatever values they've been given. If they have the right
    number of values, they fail with `:another_basis` exactly when the basis isn't the same.
