@@ -106,11 +106,10 @@ only tested. The numbers are those of the rules in NOTES.md.
    same answer for any two of the others.
 4. **Zeros.** `Composition(amounts)` refuses every zero. `replacing_zeros` accepts one only if the
    policy covers it, and its `replacements()` are then one record for each zero and nothing else, in
-   the order of the parts.
-   Every later result lists all the records of the values that it was computed from, and no others,
-   **unless SHA-256 has a collision.** Merging skips records that both sides have, and knows them by
-   their hash. The proof shows that a call which lost a record would have met two different messages
-   with the same SHA-256, and no such pair is known.
+   the order of the parts. Every later result lists all the records of the values that it was
+   computed from, and no others, **unless SHA-256 has a collision.** Merging skips records that both
+   sides have, and knows them by their hash. The proof shows that a call which lost a record would
+   have met two different messages with the same SHA-256, and no such pair is known.
 5. **Undoing.** `add` multiplies ratios, and `subtract` divides them. They fail only if the names
    differ or the result is too extreme, and each undoes the other exactly.
 6. **Names.** `add`, `subtract`, `interpolate`, `distance`, both means, trends and `coordinates` look
@@ -125,7 +124,7 @@ only tested. The numbers are those of the rules in NOTES.md.
 9. **Coordinates and their basis.** Coordinates that a basis made are only converted by one with the
    same parts and the same `contrasts()`, whatever values they've been given. If they have the right
    number of values, they fail with `:another_basis` exactly when the basis isn't the same.
-   `Coordinates(values)` never do. The bases are compared exactly, and not by a hash.
+   `Coordinates(values)` are never refused for that. Unlike 4, this doesn't rest on a hash.
 
 ## What's only tested
 
@@ -138,8 +137,8 @@ Whatever is worked out in floats is compared with the textbook formulas, on gene
 - That a rounded part is near its share times the total. The proof gives the two halves of that,
   in 2 above, and doesn't join them.
 - The values of scaling, of interpolation between its ends, of distances and of trends.
-- That coordinates convert back, by their basis or an equal one, and keep distances, and
-  that the first ones are the chosen contrasts.
+- That coordinates convert back, by their basis or an equal one, and keep distances, and that the
+  first ones are the chosen contrasts.
 
 These are only tested too:
 
