@@ -14,13 +14,24 @@
 8. I can always list the records of a sample that I've just made, one for each zero.
 9. Coordinates that a basis made are only ever converted by the same basis, and the same basis never
    refuses them as another's.
+10. Each subtotal is exactly the sum of its members' numbers, and the outermost rows add up to
+    exactly my total.
+11. No row, group or part, is negative or off by more than one unit, beyond the shares' own
+    precision.
+12. Merging and splitting lose no record, and leave every other part's share as it was, up to
+    rounding.
 
 ## Other rules
 - Rounding gives the spare units to the largest remainders. Remainders within half a billionth of a
-  unit of the cutoff are a tie, which goes to the larger part, and then to the earlier one.
-- Above a total of a million, a rounding tie between parts of different sizes may go either way,
-  since the shares' 15 digits can't always show it.
-- A total of 0 can be displayed, and a negative one is refused.
+  unit of the cutoff are a tie, which goes to the larger part or group, and then to the earlier one.
+  Sizes within one part in 10^12 of the size at the cutoff count as equal.
+- Above a total of a million, a rounding tie may go either way, since the shares' 15 digits can't
+  always show it. Between parts with exactly the same share, it still goes to the earlier.
+- A total of 0 can be displayed, and a negative one is refused. Subtotals report that before a
+  grouping that doesn't fit the whole.
+- A grouping with several faults is refused for one of them, which may depend on the order that it
+  was listed in. A group that's named as being within itself always is.
+- Merging and splitting report a wrong name before a result that's too extreme.
 - A result has its parts in the order of its first operand, or of the basis.
 - A whole may have just one part. Names are compared exactly, including their case.
 - A sample whose amounts are all zero is refused under every policy.
@@ -36,4 +47,4 @@
 - A trend is the least squares line, and needs samples from at least two different times.
 - A result in which one part would be more than 2^1000 times another is refused.
 - Shares that are within rounding of the limit of 2^1000 may be refused on their way back from
-  coordinates or from a trend.
+  coordinates or from a trend, or when they come from merging or splitting.
