@@ -53,6 +53,10 @@ Parts are matched by name, in any order. A call that can't give valid shares fai
 That includes `:too_extreme`, when one part would be more than 2^1000 times another, since a share
 not much smaller than that would be zero as a float.
 
+**Ties.** Rounding gives the spare units to the largest remainders. A tie goes to the larger, and
+then to the earlier. Sizes count as equal to within one part in 10^12, measured from the size at which
+the spare units run out. So rounding error doesn't make one of two equal parts the larger.
+
 **Zeros.** `Composition(amounts)` refuses a zero. With `replacing_zeros`, the policy is one of these:
 
 - `:amount(x)` puts x in its place, in the sample's own unit.

@@ -22,6 +22,10 @@ pub type FineWeight = i128 where 0 <= it <= heaviest_fine
 // would be settled by the rounding error in the shares' last digits.
 const margins_in_a_unit = 2_000_000_000
 
+// Logs this close are the same size: one part in 10^12. Otherwise the last digits would say which
+// is the larger of two equal parts that were worked out in different ways.
+const size_margin = Int(1e-12 / ratios.natural_log_of_step)
+
 // Returns the weight for a fraction from 0 to 1.
 pub fn weight_of(fraction: F64) -> Weight {
   require 0.0 <= fraction <= 1.0
@@ -113,8 +117,9 @@ pub fn apportion(weights: [FineWeight], logs: [Log], total: Int) -> List<Int> {
 
   margin = whole / margins_in_a_unit
   priorities = tied_at_cutoff(remainders, left, margin)
+  sizes = sizes_tied_at_cutoff(logs, priorities, left)
   var order = List.filled_by(weights.size, at => at)
-  order.sort_by(at => (-priorities[at], -logs[at]))
+  order.sort_by(at => (-priorities[at], -sizes[at]))
 
   spec floors = counts
   for rank in 0..left {
@@ -158,6 +163,14 @@ fn tied_at_cutoff(remainders: [i128], spare_units: Int, margin: i128) -> List<i1
   sorted.select_nth(edit ranked, spare_units, (a, b) => a > b)
   cutoff = ranked[spare_units]
   remainders.map(remainder => if (remainder - cutoff).abs() <= margin { cutoff } else { remainder })
+}
+
+// Does the same for sizes, which rank the parts whose priorities are equal.
+fn sizes_tied_at_cutoff(logs: [Log], priorities: [i128], spare_units: Int) -> List<Int> {
+  var ranked = List.filled_by(logs.size, at => (priorities[at], logs[at]))
+  sorted.select_nth(edit ranked, spare_units, (a, b) => a > b)
+  (_, cutoff) = ranked[spare_units]
+  logs.map(log => if (log - cutoff).abs() <= size_margin { Int(cutoff) } else { Int(log) })
 }
 
 // Divides `total * weight` by `whole`. It takes two steps, since that product can need 141 bits.

@@ -1,4 +1,4 @@
-import composition { Composition }
+import composition { Basis, Composition }
 import ./helpers { Count, WideSample, of }
 
 fn rounded(amounts: [F64], total: Int) -> List<Int> {
@@ -148,4 +148,33 @@ test "the printed percentages are the rounded ones, and add up to 100.0" (
 
   expect printed.sum(((_, tenths)) => tenths) == 1000
   expect printed == whole.round(1000)
+}
+
+test "sizes that differ only by rounding error are equal" {
+  basis = Basis(["a", "b", "c"])
+  back = basis.composition(basis.coordinates(of([1.0, 9.0, 9.0])))
+  expect back.round(100) == [("a", 5), ("b", 48), ("c", 47)]
+}
+
+test "a trip through coordinates changes no tie" {
+  basis = Basis(helpers.names[..4])
+  for code in 0..6 * 6 * 6 * 6 {
+    amounts = [code % 6 + 1, code / 6 % 6 + 1, code / 36 % 6 + 1, code / 216 + 1]
+    back = basis.composition(basis.coordinates(of(amounts.map(amount => F64(amount)))))
+    for total in [1, 2, 7, 100] {
+      expect back.round(total).map(((_, count)) => count) == plain_rounded(amounts, total)
+    }
+  }
+}
+
+test "sizes are equal to within one part in 10^12, however small they are" {
+  expect rounded([1.0, 1.0 + 0.9e-12], 1) == [1, 0]
+  expect rounded([1.0, 1.0 + 1.1e-12], 1) == [0, 1]
+  expect rounded([1e-6, 1e-6 + 0.9e-18, 1.0 - 2e-6], 500_000) == [1, 0, 499_999]
+  expect rounded([1e-6, 1e-6 + 1.1e-18, 1.0 - 2e-6], 500_000) == [0, 1, 499_999]
+}
+
+test "a run of nearly equal sizes doesn't make its ends equal" {
+  amounts = List.filled_by(8, at => 1.0 + F64(at) * 0.6e-12)
+  expect rounded(amounts, 1) == [0, 0, 0, 0, 0, 1, 0, 0]
 }
