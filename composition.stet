@@ -275,6 +275,19 @@ pub fn Composition.drop(self, name: Str) -> Composition fails Problem {
   @keep(others)
 }
 
+// Puts the pattern's parts in the place of one part, and divides its share in their proportions.
+// The ratios among the other parts stay exactly the same, and so do those among the pattern's.
+pub fn Composition.split(self, name: Str, pattern: Composition) -> Composition fails Problem {
+  position = @parts.position(name)
+  names = List.filled_by(@parts.size(), at => @parts.name_at(at))
+  pieces = List.filled_by(pattern.parts.size(), at => pattern.parts.name_at(at))
+  Composition {
+    parts: Parts(names[..position] + pieces + names[position + 1..]),
+    ratios: @ratios.split(position, pattern.ratios),
+    history: @history.merged(pattern.history),
+  }
+}
+
 // Returns the logs in the order of `parts`, which have to be the same parts.
 fn Composition.logs_for(self, parts: Parts) -> List<Log> fails Problem {
   claim succeeds == (parts.size() == @parts.size() and @parts.names.has_all(parts.names))

@@ -118,6 +118,17 @@ pub spec fn moved(from: Log, to: Log, fraction: F64) -> Int {
   from + (times(to - from, fraction) catch _ { 0 })
 }
 
+// Puts the pattern's parts in the place of one part, whose share they divide.
+pub fn Ratios.split(self, position: Size, pattern: Ratios) -> Ratios fails Problem {
+  require position < @logs.size
+
+  // One shift moves all of the pattern's logs, so their ratios don't round.
+  shift = i128(@logs[position]) - log_of_sum(pattern.logs)
+  before = @logs[..position].map(log => i128(log))
+  after = @logs[position + 1..].map(log => i128(log))
+  Ratios.rescaled(before + pattern.logs.map(log => shift + log) + after)
+}
+
 // Returns the weighted mean of each column of logs. The sums are exact, so the order of the rows
 // makes no difference.
 pub fn Ratios.mean(rows: [List<Log>], weights: [Weight]) -> Ratios fails Problem {
@@ -225,6 +236,12 @@ pub fn Ratios.weights(self) -> List<FineWeight> {
   }
 
   @logs.map(log => rounding.fine_weight_of(ratio_of_log(log)))
+}
+
+// Returns the log of several parts' sum. For just one part, that's exactly its own log.
+fn log_of_sum(logs: [Log]) -> i128 {
+  top = logs.max() else panic("there's at least one part")
+  log_of_ratio(math.exact_sum(logs.map(log => ratio_of_log(log - top))), 1.0) + top
 }
 
 // Returns the log of `amount / reference`, which are both positive and finite.

@@ -31,6 +31,17 @@ pub fn named(amounts: [F64]) -> List<(Str, F64)> {
 
 pub fn of(amounts: [F64]) -> Composition { Composition(named(amounts)) }
 
+pub fn budget() -> Composition {
+  Composition([
+    ("rent", 820.0),
+    ("food", 470.0),
+    ("power", 130.0),
+    ("fun", 290.0),
+    ("water", 70.0),
+    ("bus", 220.0),
+  ])
+}
+
 pub fn closed(amounts: [F64]) -> List<F64> {
   var total = 0.0
   for amount in amounts { total += amount }
