@@ -6,6 +6,7 @@ part averages, basis, trend, proofs/averages, proofs/basis
 
 import math
 import ./core/fractions
+import ./core/grouping
 import ./core/history { History, have_same_records }
 import ./core/partition { Groups, Outline, Partition }
 import ./core/parts { Parts }
@@ -19,6 +20,8 @@ pub type Problem = problem.Problem
 pub type ZeroPolicy = zeros.ZeroPolicy
 pub type Replacement = history.Replacement
 pub type Unit = history.Unit
+pub type Group = grouping.Group
+pub type Grouping = grouping.Grouping
 
 // Named shares of a whole. Each is positive, and together they add up to 1.
 pub type Composition { parts: Parts, ratios: Ratios, history: History }

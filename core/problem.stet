@@ -20,6 +20,10 @@ pub type Problem =
   | wrong_coordinate_count(Int)
   | another_basis
   | too_extreme
+  | no_members(Text)
+  | repeated_group(Text)
+  | repeated_member(Text)
+  | group_within_itself(Text)
 
 pub Problem is Shown {
   fn text(self) -> Text {
@@ -47,6 +51,10 @@ pub Problem is Shown {
         "the basis takes {expected.with_noun("coordinate", "coordinates")}"
       :another_basis => "these coordinates were made by another basis"
       :too_extreme => "one part would be more than 2^1000 times another"
+      :no_members(name) => "the group \"{name}\" has no members"
+      :repeated_group(name) => "there are two groups named \"{name}\""
+      :repeated_member(name) => "the member \"{name}\" is listed twice"
+      :group_within_itself(name) => "the group \"{name}\" is within itself"
     }
   }
 }

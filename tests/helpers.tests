@@ -1,6 +1,6 @@
 // Samples for the tests, and a plain model that works on floats, as the textbook formulas do.
 
-import composition { Composition }
+import composition { Composition, Group }
 
 pub const names: List<Text> = ["a", "b", "c", "d", "e", "f", "g", "h"]
 
@@ -40,6 +40,10 @@ pub fn budget() -> Composition {
     ("water", 70.0),
     ("bus", 220.0),
   ])
+}
+
+pub fn group(name: Str, members: [Str]) -> Group {
+  Group { name, members: members.map(member => Text(member)) }
 }
 
 pub fn closed(amounts: [F64]) -> List<F64> {
