@@ -44,6 +44,7 @@ demo/main.stet is a longer example.
 | Apply or undo a change | `add(change)`, `subtract(change)`, `scale(factor)` |
 | Compare two values | `distance(other)`, `has_same_shares(other)` |
 | Leave parts out | `drop(name)`, `keep(names)` |
+| Merge groups of parts | `Grouping(groups)`, then `merge(grouping)` |
 | Divide a part | `split(name, pattern)` |
 | Average | `composition.mean(samples)`, `composition.weighted_mean(weights_and_samples)` |
 | Go between two values, or past them | `interpolate(end, fraction)` |

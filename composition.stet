@@ -6,7 +6,7 @@ part averages, basis, trend, proofs/averages, proofs/basis
 
 import math
 import ./core/fractions
-import ./core/grouping
+import ./core/grouping { merged_parts }
 import ./core/history { History, have_same_records }
 import ./core/partition { Groups, Outline, Partition }
 import ./core/parts { Parts }
@@ -276,6 +276,13 @@ pub fn Composition.drop(self, name: Str) -> Composition fails Problem {
   var others = List.filled_by(@parts.size(), at => @parts.name_at(at))
   _ = others.remove(@parts.position(name))
   @keep(others)
+}
+
+// Returns one part for each outermost group, with the sum of its members' shares, and one for each
+// part that no group lists. The ratios among those lone parts stay exactly the same.
+pub fn Composition.merge(self, grouping: Grouping) -> Composition fails Problem {
+  merged = merged_parts(grouping, @parts)
+  Composition { ..self, parts: Parts(merged.keys()), ratios: @ratios.merge(merged.values()) }
 }
 
 // Puts the pattern's parts in the place of one part, and divides its share in their proportions.

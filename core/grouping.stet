@@ -1,5 +1,6 @@
 // Named groups of parts, which may hold other groups.
 
+import ./parts { Parts }
 import ./problem { Problem }
 
 // Each member is the name of a part or of another group.
@@ -11,8 +12,10 @@ pub type Grouping {
   groups: Set<Text>,
   // The position of the group that lists each group, unless that's outermost.
   holders: List<Size?>,
+  // The position of the outermost group around each, which may be its own.
+  outermost: List<Size>,
   // The members that aren't groups, each with the position of the group that lists it.
-  parts: Map<Text, Size>,
+  listed_parts: Map<Text, Size>,
 }
 
 // The order of the groups and of their members doesn't count, and there may be no groups.
@@ -28,19 +31,20 @@ pub fn Grouping.new(declared: [Group]) -> Grouping fails Problem {
     }
   }
 
-  var groups = Set<Text>(), holders = List<Size?>(), parts = Map<Text, Size>()
-  for group in declared {
-    if not holder_of.has(group.name) and groups.add(group.name) { holders.push(none) }
-  }
+  var groups = Set.of(declared.map(group => group.name).filter(name => not holder_of.has(name)))
+  var holders = List<Size?>.filled(groups.size, none)
+  var outermost = List.filled_by(groups.size, at => Size(at))
+  var listed_parts = Map<Text, Size>()
 
   // This works inward, a level at a time, so groups may be nested to any depth.
   var at = 0
   while at < groups.size {
     for member in members_of.get(groups.key_at(at)) else panic("only groups are added") {
       if not members_of.has(member) {
-        parts[member] = at
+        listed_parts[member] = at
       } else if groups.add(member) {
         holders.push(at)
+        outermost.push(outermost[at])
       }
     }
 
@@ -51,7 +55,35 @@ pub fn Grouping.new(declared: [Group]) -> Grouping fails Problem {
     fail :group_within_itself(cycle_above(missed.name, holder_of))
   }
 
-  Grouping { groups, holders, parts }
+  Grouping { groups, holders, outermost, listed_parts }
+}
+
+// Returns each outermost group and lone part, in the whole's order, with its parts' positions.
+// It isn't a method, since users would see those.
+pub fn merged_parts(grouping: Grouping, whole: Parts) -> Map<Str, List<Size>> fails Problem {
+  grouping.check_fit(whole)
+  var merged = Map<Str, List<Size>>()
+  for position in 0..whole.size() {
+    merged.get_or_insert(grouping.merged_name(whole.name_at(position)), []).push(position)
+  }
+
+  merged
+}
+
+// The name of the outermost group around a part, or its own if it stands alone.
+fn Grouping.merged_name(self, part: Str) -> Str {
+  holder = @listed_parts.get(part) else return part
+  @groups.key_at(@outermost[holder])
+}
+
+fn Grouping.check_fit(self, whole: Parts) fails Problem {
+  for name in whole.names.value {
+    if @groups.has(name) { fail :group_named_as_part(name) }
+  }
+
+  for name, _ in @listed_parts {
+    if not whole.names.has(name) { fail :unknown_member(name) }
+  }
 }
 
 // A group that no outermost one holds is either within itself, or within another that is. Going

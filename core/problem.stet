@@ -24,6 +24,8 @@ pub type Problem =
   | repeated_group(Text)
   | repeated_member(Text)
   | group_within_itself(Text)
+  | unknown_member(Text)
+  | group_named_as_part(Text)
 
 pub Problem is Shown {
   fn text(self) -> Text {
@@ -55,6 +57,8 @@ pub Problem is Shown {
       :repeated_group(name) => "there are two groups named \"{name}\""
       :repeated_member(name) => "the member \"{name}\" is listed twice"
       :group_within_itself(name) => "the group \"{name}\" is within itself"
+      :unknown_member(name) => "the member \"{name}\" is neither a group nor a part"
+      :group_named_as_part(name) => "the group \"{name}\" has the name of a part"
     }
   }
 }

@@ -118,6 +118,13 @@ pub spec fn moved(from: Log, to: Log, fraction: F64) -> Int {
   from + (times(to - from, fraction) catch _ { 0 })
 }
 
+// Makes one part of the sum of each list of parts, which are given by their positions.
+pub fn Ratios.merge(self, groups: [List<Size>]) -> Ratios fails Problem {
+  require groups.size > 0
+
+  Ratios.rescaled(groups.map(group => log_of_sum(group.map(position => @logs[position]))))
+}
+
 // Puts the pattern's parts in the place of one part, whose share they divide.
 pub fn Ratios.split(self, position: Size, pattern: Ratios) -> Ratios fails Problem {
   require position < @logs.size
@@ -240,6 +247,7 @@ pub fn Ratios.weights(self) -> List<FineWeight> {
 
 // Returns the log of several parts' sum. For just one part, that's exactly its own log.
 fn log_of_sum(logs: [Log]) -> i128 {
+  if logs.size == 1 { return logs[0] }
   top = logs.max() else panic("there's at least one part")
   log_of_ratio(math.exact_sum(logs.map(log => ratio_of_log(log - top))), 1.0) + top
 }

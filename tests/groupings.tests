@@ -23,6 +23,8 @@ test "each failure's message names its culprit" {
     :repeated_group("pets"),
     :repeated_member("pets"),
     :group_within_itself("pets"),
+    :unknown_member("pets"),
+    :group_named_as_part("pets"),
   )
   expect "{problem}".contains("\"pets\"")
 }

@@ -1,6 +1,7 @@
 // Samples for the tests, and a plain model that works on floats, as the textbook formulas do.
 
-import composition { Composition, Group }
+import composition { Composition, Group, Grouping }
+import random
 
 pub const names: List<Text> = ["a", "b", "c", "d", "e", "f", "g", "h"]
 
@@ -44,6 +45,14 @@ pub fn budget() -> Composition {
 
 pub fn group(name: Str, members: [Str]) -> Group {
   Group { name, members: members.map(member => Text(member)) }
+}
+
+pub fn headings() -> Grouping {
+  Grouping([
+    group("housing", ["utilities", "rent"]),
+    group("utilities", ["water", "power"]),
+    group("leisure", ["fun"]),
+  ])
 }
 
 pub fn closed(amounts: [F64]) -> List<F64> {
@@ -109,4 +118,46 @@ pub fn Sample.reordered(self, order: Order) -> Composition {
   }
 
   Composition(amounts)
+}
+
+type Pick = Int where 0 <= it < 60
+
+// Any way to group the parts a to h, with up to five groups, and an order to list them in.
+pub data Plan { group_picks: [Pick; 5], part_picks: [Pick; 8], seed: u8 }
+
+pub fn Plan.groups(self) -> List<Group> {
+  // A pick of 0 is in no group.
+  var groups = List.filled_by(6, at => group("group {at}", []))
+  for at, pick in @part_picks { groups[pick % 6].members.push(names[at]) }
+  for at in reverse 1..6 {
+    if groups[at].members.is_empty() { continue }
+    groups[@group_picks[at - 1] % at].members.push("group {at}")
+  }
+
+  var used = groups[1..].filter(group => not group.members.is_empty()), rng = random.new(@seed)
+  rng.shuffle(edit used)
+  for edit group in used { rng.shuffle(edit group.members) }
+  used
+}
+
+// The positions of the parts that a name stands for.
+pub fn parts_in(name: Str, groups: [Group]) -> List<Int> {
+  if groups.first_where(group => group.name == name) is some(found) {
+    return found.members.flat_map(member => parts_in(member, groups)).sorted()
+  }
+
+  [names.find_where(part => part == name) else panic("it's a part if it isn't a group")]
+}
+
+// A group's members in the whole's order, or for none, the outermost groups and lone parts.
+pub fn members_in_order(holder: Group?, groups: [Group]) -> List<Text> {
+  members = if holder is some(group) {
+    group.members
+  } else {
+    (names + groups.map(group => group.name)).filter(
+      name => not groups.any(group => group.members.has(name))
+    )
+  }
+
+  members.sorted_by(member => parts_in(member, groups)[0])
 }
