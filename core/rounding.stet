@@ -84,9 +84,7 @@ pub fn fine_weight_of(fraction: F64) -> FineWeight {
   i128(weight_of(fraction)) * fineness + low_bits
 }
 
-// Splits `total` in proportion to the weights. Each part's quota is rounded down, and the units
-// that are left go to the largest remainders. A tie goes to the larger part, and then the earlier.
-// The logs say which is the larger, since two tiny parts can differ and have the same weight.
+// Splits `total` in proportion to the weights.
 pub fn apportion(weights: [FineWeight], logs: [Log], total: Int) -> List<Int> {
   require total >= 0, weights.has(heaviest_fine), logs.size == weights.size
 
@@ -102,10 +100,38 @@ pub fn apportion(weights: [FineWeight], logs: [Log], total: Int) -> List<Int> {
     whole += weight
   }
 
-  var counts = List<Int>(), remainders = List<i128>(), left = total
+  counts = hand_out(total, weights, logs, total, whole)
+  prove every at, count in counts { keeps_whole_quota(count, weights, at, total) } by {
+    whole_quotas_stay(counts, weights, at, total)
+  }
+
+  counts
+}
+
+// Hands out `units` to some members of a whole, whose quotas are `total * weight / whole`. The
+// units have to be their joint quota, rounded up or down.
+//
+// Each quota is rounded down, and the units that are left go to the largest remainders. A tie goes
+// to the larger member, and then the earlier. The logs say which is the larger, since two tiny
+// members can differ and have the same weight.
+pub fn hand_out(units: Int, weights: [i128], logs: [Int], total: Int, whole: i128) -> List<Int> {
+  require total >= 0, whole > 0, weights.size > 0, logs.size == weights.size
+  proved require every weight in weights { 0 <= weight <= whole }
+  proved require is_rounded_quota(units, weights.sum(), total, whole)
+
+  claim result.size == weights.size and result.sum() == units
+  claim every at, count in result { is_rounded_quota(count, weights[at], total, whole) }
+  claim every i, giver in result {
+    every j, taker in result {
+      (giver * whole - total * weights[i]) - (taker * whole - total * weights[j])
+        <= whole + whole / 1_000_000_000
+    }
+  }
+
+  var counts = List<Int>(), remainders = List<i128>(), left = units
   for at, weight in weights {
-    invariant counts.size == at and remainders.size == at and left == total - counts.sum()
-    invariant 0 <= total * weights[..at].sum() - counts.sum() * whole <= at * whole
+    invariant counts.size == at and remainders.size == at and left == units - counts.sum()
+    invariant 0 <= total * weights[..at].sum() - counts.sum() * whole <= at * (whole - 1)
     invariant every i, count in counts { 0 <= total * weights[i] - count * whole < whole }
     invariant every i, count in counts { remainders[i] == total * weights[i] - count * whole }
 
@@ -114,6 +140,9 @@ pub fn apportion(weights: [FineWeight], logs: [Log], total: Int) -> List<Int> {
     remainders.push(remainder)
     left -= count
   }
+
+  // A group that was rounded up can have a unit for every member, and then there's no cutoff.
+  if left == counts.size { return counts.map(count => count + 1) }
 
   margin = whole / margins_in_a_unit
   priorities = tied_at_cutoff(remainders, left, margin)
@@ -140,10 +169,6 @@ pub fn apportion(weights: [FineWeight], logs: [Log], total: Int) -> List<Int> {
     prove order.has(i) and order.has(j)
   }
 
-  prove every at, count in counts { keeps_whole_quota(count, weights, at, total) } by {
-    whole_quotas_stay(counts, weights, at, total)
-  }
-
   counts
 }
 
@@ -165,23 +190,32 @@ fn tied_at_cutoff(remainders: [i128], spare_units: Int, margin: i128) -> List<i1
   remainders.map(remainder => if (remainder - cutoff).abs() <= margin { cutoff } else { remainder })
 }
 
-// Does the same for sizes, which rank the parts whose priorities are equal.
-fn sizes_tied_at_cutoff(logs: [Log], priorities: [i128], spare_units: Int) -> List<Int> {
+// Does the same for sizes, which rank the members whose priorities are equal.
+fn sizes_tied_at_cutoff(logs: [Int], priorities: [i128], spare_units: Int) -> List<Int> {
   var ranked = List.filled_by(logs.size, at => (priorities[at], logs[at]))
   sorted.select_nth(edit ranked, spare_units, (a, b) => a > b)
   (_, cutoff) = ranked[spare_units]
-  logs.map(log => if (log - cutoff).abs() <= size_margin { Int(cutoff) } else { Int(log) })
+  logs.map(log => if (log - cutoff).abs() <= size_margin { cutoff } else { log })
 }
 
-// Divides `total * weight` by `whole`. It takes two steps, since that product can need 141 bits.
-fn quota(total: Int, weight: FineWeight, whole: i128) -> (Int, i128) {
-  require total >= 0, weight <= whole, whole > 0
+// Divides `total * weight` by `whole`. If that product doesn't fit in an i128, this is long
+// division, with digits that are as large as will fit.
+fn quota(total: Int, weight: i128, whole: i128) -> (Int, i128) {
+  require total >= 0, 0 <= weight <= whole, 0 < whole <= fractions.most_parts * heaviest_fine
+  decreases total
 
   claim result.0 * whole + result.1 == total * weight and 0 <= result.1 < whole
 
-  high = i128(total / fineness) * weight
-  low = high % whole * fineness + i128(total % fineness) * weight
-  (Int(high / whole * fineness + low / whole), low % whole)
+  if weight.checked_mul(total) is some(product) { return (Int(product / whole), product % whole) }
+  base = (i128(1) << 126) / whole
+  (high, carry) = quota(Int(total / base), weight, whole)
+  low = carry * base + total % base * weight
+  (Int(high * base + low / whole), low % whole)
+}
+
+// Whether `count` is the quota `total * weight / whole` rounded down, or one more than that.
+pub spec fn is_rounded_quota(count: Int, weight: Int, total: Int, whole: Int) -> Bool {
+  (count - 1) * whole <= total * weight < (count + 1) * whole
 }
 
 // Whether `count` is within one unit of the exact share of `total` that a weight stands for.
