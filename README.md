@@ -41,6 +41,7 @@ demo/main.stet is a longer example.
 | Do so when some may be zero | `Composition.replacing_zeros(amounts, policy, sample)` |
 | Read them | `shares()`, `share(name)`, `ratio(a, b)`, `names()`, `has(name)`, `replacements()` |
 | Display them | `round(total)`, or `"{whole}"` for percentages |
+| Display them under headings | `Grouping(groups)`, then `subtotals(grouping, total)` |
 | Apply or undo a change | `add(change)`, `subtract(change)`, `scale(factor)` |
 | Compare two values | `distance(other)`, `has_same_shares(other)` |
 | Leave parts out | `drop(name)`, `keep(names)` |

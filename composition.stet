@@ -6,7 +6,7 @@ part averages, basis, trend, proofs/averages, proofs/basis
 
 import math
 import ./core/fractions
-import ./core/grouping { merged_parts }
+import ./core/grouping { merged_parts, tree_of }
 import ./core/history { History, have_same_records }
 import ./core/partition { Groups, Outline, Partition }
 import ./core/parts { Parts }
@@ -14,6 +14,7 @@ import ./core/percent
 import ./core/problem
 import ./core/ratios { Log, Ratios }
 import ./core/rounding { Weight }
+import ./core/subtotals
 import ./core/zeros
 
 pub type Problem = problem.Problem
@@ -22,6 +23,7 @@ pub type Replacement = history.Replacement
 pub type Unit = history.Unit
 pub type Group = grouping.Group
 pub type Grouping = grouping.Grouping
+pub type Row = subtotals.Row
 
 // Named shares of a whole. Each is positive, and together they add up to 1.
 pub type Composition { parts: Parts, ratios: Ratios, history: History }
@@ -130,6 +132,13 @@ pub fn Composition.round(self, total: Int) -> List<(Text, Int)> fails Problem {
   if total < 0 { fail :negative_total }
   counts = rounding.apportion(@ratios.weights(), @ratios.logs, total)
   List.filled_by(counts.size, at => (Text(@parts.name_at(at)), counts[at]))
+}
+
+// A row in whole units for each group and each part, with a group's followed by those within it.
+// A group's members add up to exactly its number, and the outermost rows to exactly `total`.
+pub fn Composition.subtotals(self, grouping: Grouping, total: Int) -> List<Row> fails Problem {
+  if total < 0 { fail :negative_total }
+  tree_of(grouping, @parts).rows(@ratios, total)
 }
 
 // Prints as "rent 66.7%, food 33.3%", with figures that add up to exactly 100.0.

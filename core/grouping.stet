@@ -2,6 +2,7 @@
 
 import ./parts { Parts }
 import ./problem { Problem }
+import ./subtotals { Tree }
 
 // Each member is the name of a part or of another group.
 pub data Group { name: Text, members: List<Text> }
@@ -68,6 +69,17 @@ pub fn merged_parts(grouping: Grouping, whole: Parts) -> Map<Str, List<Size>> fa
   }
 
   merged
+}
+
+pub fn tree_of(grouping: Grouping, whole: Parts) -> Tree fails Problem {
+  grouping.check_fit(whole)
+  parts = whole.names.keys()
+  holders = [none] + grouping.holders + parts.map(name => grouping.listed_parts.get(name))
+  Tree {
+    names: [""] + grouping.groups.keys() + parts,
+    holders: holders.map(holder => if holder is some(group) { group + 1 } else { 0 }),
+    first_part: grouping.groups.size + 1,
+  }
 }
 
 // The name of the outermost group around a part, or its own if it stands alone.
