@@ -288,7 +288,7 @@ pub spec fn power_of_two(power: Int) -> F64 {
   F64.from_bits(u64((power + 1023) * (1 << 52)))
 }
 
-// The weights that are rounded are the shares that a user reads, scaled so the largest is 2^78.
+// The weights that are rounded are the shares that a user reads, scaled so the largest is 2^92.
 pub proof fn weights_follow_shares(ratios: Ratios, largest: Size, at: Size) {
   require largest < ratios.logs.size,
     at < ratios.logs.size,

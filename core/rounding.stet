@@ -10,9 +10,9 @@ pub const heaviest = 1 << 62
 
 pub type Weight = Int where 0 <= it <= heaviest
 
-// Rounding uses weights with 16 more bits. What's cut off each weight adds up, and with 62 bits,
-// 100,000 tiny parts could move the largest part's quota in its 14th digit.
-pub const fineness = 1 << 16
+// Rounding uses weights with 30 more bits, since what's cut off each weight adds up. With these, a
+// group of 100,000 tiny parts loses less than a thousandth of a unit, whatever the total.
+pub const fineness = 1 << 30
 
 pub const heaviest_fine = i128(heaviest) * fineness
 

@@ -123,3 +123,11 @@ test "with no groups, subtotals are plain rounding" (x: WideSample, y: [Small; 8
   expect whole.subtotals(Grouping([]), total).map(row => (row.name, row.units))
     == whole.round(total)
 }
+
+test "a group of very many tiny parts gets the units that they're owed together" {
+  // Each is under 2^-78 of the large part, and together they're owed 2.77 units.
+  names = List.filled_by(100_001, at => "part {at}")
+  amounts = List.filled_by(names.size, at => (names[at][..], if at == 0 { 1.0 } else { 3e-24 }))
+  grouping = Grouping([Group { name: "tiny", members: names[1..] }])
+  expect Composition(amounts).subtotals(grouping, Int.max_value())[1].units == 3
+}
