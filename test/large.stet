@@ -1,7 +1,7 @@
 // Runs each call on a whole with very many parts, and on very many samples that each had a zero.
 // Anything that took time in proportion to the square of either would never finish.
 
-import composition { Basis, Composition, Contrast, Problem, Trend }
+import composition { Basis, Composition, Contrast, Group, Grouping, Problem, Trend }
 import math
 import tasks
 
@@ -56,6 +56,92 @@ fn many_parts() {
   })
 }
 
+fn many_groups() {
+  names = List.filled_by(count, at => "part {at}")
+  amounts = List.filled_by(count, at => (names[at][..], F64(at % 1000)))
+  whole = Composition.replacing_zeros(amounts, :amount(0.5), sample: "wide")
+
+  // Each part has a whole quota of this total.
+  total = 99_900_100
+
+  check("groups side by side", () => {
+    grouping = Grouping(List.filled_by(count / 2, at => {
+      Group { name: "pair {at}", members: names[2 * at..2 * at + 2] }
+    }))
+
+    (merged, rows) = (whole.merge(grouping), whole.subtotals(grouping, total))
+    merged.ratio("pair 2", "pair 1").is_near(9.0 / 5.0, 1e-14)
+      and rows.size == count + count / 2
+      and rows.filter(row => row.is_group).map(row => (row.name, row.units)) == merged.round(total)
+      and rows.filter(row => not row.is_group).map(row => (row.name, row.units))
+        == whole.round(total)
+  })
+
+  // The first part is the innermost, and then the outermost.
+  for order in [names, names.reversed()] {
+    check("groups all nested", () => {
+      grouping = Grouping(chain(order, innermost: [order[0]]))
+      rows = whole.subtotals(grouping, total)
+      whole.merge(grouping).shares() == [("group {count - 1}", 1.0)]
+        and rows.size == 2 * count
+        and rows.map(row => row.depth).max() == count
+        and rows.filter(row => not row.is_group).map(row => (row.name, row.units))
+          == whole.round(total)
+    })
+  }
+
+  check("groups in one long cycle", () => {
+    _ = Grouping(chain(names, innermost: ["group {count - 1}"])) catch :group_within_itself(_) {
+      return true
+    }
+
+    false
+  })
+
+  check("split", () => {
+    pieces = List.filled_by(count, at => "piece {at}")
+    result = whole.split("part 7", Composition.even(pieces))
+    result.names().size == 2 * count - 1
+      and result.ratio("part 14", "piece 0").is_near(F64(2 * count), 1e-9)
+  })
+}
+
+// Groups that each hold a part and the group before them.
+fn chain(names: [Text], innermost: [Text]) -> List<Group> {
+  List.filled_by(names.size, at => {
+    Group {
+      name: "group {at}",
+      members: if at == 0 { innermost } else { [names[at], "group {at - 1}"] },
+    }
+  })
+}
+
+fn many_merges() {
+  names = List.filled_by(30, at => "part {at}")
+  samples = List.filled_by(count, day => {
+    amounts = List.filled_by(30, at => (names[at][..], F64((at + day) % 30)))
+    Composition.replacing_zeros(amounts, :amount(0.5), sample: "day {day}")
+  })
+
+  // A merge mustn't take time for each group, since there may be far more of those than parts.
+  threes = List.filled_by(9, at => Group { name: "three {at}", members: names[3 * at..3 * at + 3] })
+  for depth in [1, count] {
+    check("merging many samples, {depth} deep", () => {
+      grouping = Grouping(
+        threes + List.filled_by(depth, at => {
+          Group {
+            name: "level {at}",
+            members: if at + 1 < depth { ["level {at + 1}"] } else { names[27..] },
+          }
+        })
+      )
+      merged = samples.map(sample => sample.merge(grouping))
+      merged.all(sample => sample.names().size == 10 and sample.replacements().size == 1)
+        and merged[0].ratio("level 0", "three 1").is_near(84.0 / 12.0, 1e-14)
+    })
+  }
+}
+
 fn many_samples() {
   samples = List.filled_by(count, at => {
     amounts = [("a", 1.0), ("b", (F64(at) / F64(count)).exp2()), ("c", 0.0)]
@@ -99,5 +185,7 @@ fn many_samples() {
 
 fn main() {
   many_parts()
+  many_groups()
+  many_merges()
   many_samples()
 }

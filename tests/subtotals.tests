@@ -131,3 +131,32 @@ test "a group of very many tiny parts gets the units that they're owed together"
   grouping = Grouping([Group { name: "tiny", members: names[1..] }])
   expect Composition(amounts).subtotals(grouping, Int.max_value())[1].units == 3
 }
+
+// Groups that each hold a part and the next group.
+fn nested(names: [Text]) -> Grouping {
+  Grouping(List.filled_by(names.size, at => {
+    group("from {at}", if at + 1 < names.size { [names[at], "from {at + 1}"] } else { [names[at]] })
+  }))
+}
+
+test "a long chain of groups ties with a part of the same size" {
+  // Adding these up one at a time as floats is off by more than one part in 10^12.
+  names = List.filled_by(100_000, at => "part {at}")
+  (chain, lone) = (names.map(name => (name[..], 0.1)), [("lone", 10_000.0)])
+  grouping = nested(names)
+  for amounts in [chain + lone, lone + chain] {
+    rows = Composition(amounts).subtotals(grouping, 1)
+    expect rows.filter(row => row.depth == 0).map(row => row.units) == [1, 0]
+  }
+}
+
+test "a unit follows the larger group, even among parts too small to have a weight" {
+  // Each group is two thirds of the one that holds it.
+  names = List.filled_by(300, at => "part {at}")
+  amounts = List.filled_by(
+    300,
+    at => (names[at][..], F64(1.5).powi(-at) * if at == 299 { 3.0 } else { 1.0 }),
+  )
+  rows = Composition(amounts).subtotals(nested(names), 1)
+  expect rows.all(row => row.units == if row.is_group or row.name == "part 299" { 1 } else { 0 })
+}
