@@ -6,7 +6,7 @@ part averages, basis, trend, proofs/averages, proofs/basis
 
 import math
 import ./core/fractions
-import ./core/grouping { merged_parts, tree_of }
+import ./core/grouping { fits, merged_parts, stands_alone, tree_of }
 import ./core/history { History, have_same_records }
 import ./core/partition { Groups, Outline, Partition }
 import ./core/parts { Parts }
@@ -290,6 +290,18 @@ pub fn Composition.drop(self, name: Str) -> Composition fails Problem {
 // Returns one part for each outermost group, with the sum of its members' shares, and one for each
 // part that no group lists. The ratios among those lone parts stay exactly the same.
 pub fn Composition.merge(self, grouping: Grouping) -> Composition fails Problem {
+  claim if fits(grouping, @parts) { succeeds or fails :too_extreme } else { fails }
+  claim if succeeds { identical(result.history, @history) }
+  claim if succeeds {
+    every a in @parts.names.value {
+      every b in @parts.names.value {
+        if stands_alone(a, grouping) and stands_alone(b, grouping) {
+          result.has(a) and result.gap(a, b) == @gap(a, b)
+        }
+      }
+    }
+  }
+
   merged = merged_parts(grouping, @parts)
   Composition { ..self, parts: Parts(merged.keys()), ratios: @ratios.merge(merged.values()) }
 }
@@ -297,6 +309,30 @@ pub fn Composition.merge(self, grouping: Grouping) -> Composition fails Problem 
 // Puts the pattern's parts in the place of one part, and divides its share in their proportions.
 // The ratios among the other parts stay exactly the same, and so do those among the pattern's.
 pub fn Composition.split(self, name: Str, pattern: Composition) -> Composition fails Problem {
+  claim if @has(name)
+      and every piece in pattern.parts.names.value { piece == name or not @has(piece) } {
+    succeeds or fails :too_extreme
+  } else {
+    fails
+  }
+
+  claim if succeeds {
+    every other: Text {
+      result.has(other) == (@has(other) and other != name or pattern.has(other))
+    }
+  }
+
+  claim if succeeds { pattern.has_ratios_of(result) }
+  claim if succeeds {
+    every a in @parts.names.value {
+      every b in @parts.names.value { a == name or b == name or result.gap(a, b) == @gap(a, b) }
+    }
+  }
+
+  claim if succeeds {
+    identical(result.records_due(), @records_due() + pattern.records_due())
+  }
+
   position = @parts.position(name)
   names = List.filled_by(@parts.size(), at => @parts.name_at(at))
   pieces = List.filled_by(pattern.parts.size(), at => pattern.parts.name_at(at))

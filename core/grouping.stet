@@ -18,6 +18,20 @@ pub type Grouping {
   // The members that aren't groups, each with the position of the group that lists it.
   listed_parts: Map<Text, Size>,
 }
+  claim @holders.size == @groups.size and @outermost.size == @groups.size
+  claim every at, holder in @holders { holder is none or holder is some(group) and group < at }
+  claim every group in @outermost { group < @groups.size }
+  claim every _, group in @listed_parts { group < @groups.size }
+
+// Whether each member is a group or one of the parts, and no group has a part's name.
+pub spec fn fits(grouping: Grouping, whole: Parts) -> Bool {
+  (every name in whole.names.value { not grouping.groups.has(name) })
+    and every name, _ in grouping.listed_parts { whole.names.has(name) }
+}
+
+pub spec fn stands_alone(part: Str, grouping: Grouping) -> Bool {
+  not grouping.listed_parts.has(part)
+}
 
 // The order of the groups and of their members doesn't count, and there may be no groups.
 pub fn Grouping.new(declared: [Group]) -> Grouping fails Problem {
@@ -40,7 +54,17 @@ pub fn Grouping.new(declared: [Group]) -> Grouping fails Problem {
   // This works inward, a level at a time, so groups may be nested to any depth.
   var at = 0
   while at < groups.size {
+    invariant holders.size == groups.size and outermost.size == groups.size
+    invariant every i, holder in holders { holder is none or holder is some(group) and group < i }
+    invariant every group in outermost { group < groups.size }
+    invariant every _, group in listed_parts { group < groups.size }
+
     for member in members_of.get(groups.key_at(at)) else panic("only groups are added") {
+      invariant holders.size == groups.size and outermost.size == groups.size and at < groups.size
+      invariant every i, holder in holders { holder is none or holder is some(group) and group < i }
+      invariant every group in outermost { group < groups.size }
+      invariant every _, group in listed_parts { group < groups.size }
+
       if not members_of.has(member) {
         listed_parts[member] = at
       } else if groups.add(member) {
@@ -62,9 +86,27 @@ pub fn Grouping.new(declared: [Group]) -> Grouping fails Problem {
 // Returns each outermost group and lone part, in the whole's order, with its parts' positions.
 // It isn't a method, since users would see those.
 pub fn merged_parts(grouping: Grouping, whole: Parts) -> Map<Str, List<Size>> fails Problem {
+  claim succeeds == fits(grouping, whole)
+  claim if succeeds {
+    result.size > 0 and every position in 0..whole.size() {
+      if stands_alone(whole.name_at(position), grouping) {
+        result.get(whole.name_at(position)) is some(own) and own.size == 1 and own[0] == position
+      }
+    }
+  }
+
   grouping.check_fit(whole)
   var merged = Map<Str, List<Size>>()
   for position in 0..whole.size() {
+    invariant position == 0 or merged.size > 0
+    invariant every done in 0..position {
+      if stands_alone(whole.name_at(done), grouping) {
+        merged.get(whole.name_at(done)) is some(own) and own.size == 1 and own[0] == done
+      }
+    }
+
+    invariant every later in position..whole.size() { not merged.has(whole.name_at(later)) }
+
     merged.get_or_insert(grouping.merged_name(whole.name_at(position)), []).push(position)
   }
 
@@ -89,6 +131,8 @@ fn Grouping.merged_name(self, part: Str) -> Str {
 }
 
 fn Grouping.check_fit(self, whole: Parts) fails Problem {
+  claim succeeds == fits(self, whole)
+
   for name in whole.names.value {
     if @groups.has(name) { fail :group_named_as_part(name) }
   }

@@ -122,6 +122,17 @@ pub spec fn moved(from: Log, to: Log, fraction: F64) -> Int {
 pub fn Ratios.merge(self, groups: [List<Size>]) -> Ratios fails Problem {
   require groups.size > 0
 
+  claim succeeds or fails :too_extreme
+  claim if succeeds {
+    result.logs.size == groups.size and every a, one in groups {
+      every b, other in groups {
+        if one.size == 1 and other.size == 1 {
+          result.logs[a] - result.logs[b] == @logs[one[0]] - @logs[other[0]]
+        }
+      }
+    }
+  }
+
   Ratios.rescaled(groups.map(group => log_of_sum(group.map(position => @logs[position]))))
 }
 
@@ -129,11 +140,37 @@ pub fn Ratios.merge(self, groups: [List<Size>]) -> Ratios fails Problem {
 pub fn Ratios.split(self, position: Size, pattern: Ratios) -> Ratios fails Problem {
   require position < @logs.size
 
+  spec end = position + pattern.logs.size
+
+  claim succeeds or fails :too_extreme
+  claim if succeeds { result.logs.size == @logs.size + pattern.logs.size - 1 }
+  claim if succeeds {
+    every a in position..end {
+      result.logs[a] - result.logs[position] == pattern.logs[a - position] - pattern.logs[0]
+    }
+  }
+
+  claim if succeeds {
+    every a in 0..@logs.size {
+      every b in 0..@logs.size {
+        if a != position and b != position {
+          result.logs[after_split(a, position, end)] - result.logs[after_split(b, position, end)]
+            == @logs[a] - @logs[b]
+        }
+      }
+    }
+  }
+
   // One shift moves all of the pattern's logs, so their ratios don't round.
   shift = i128(@logs[position]) - log_of_sum(pattern.logs)
   before = @logs[..position].map(log => i128(log))
   after = @logs[position + 1..].map(log => i128(log))
   Ratios.rescaled(before + pattern.logs.map(log => shift + log) + after)
+}
+
+// Where a part ends up, once a pattern's parts have taken the positions from `start` to `end`.
+pub spec fn after_split(position: Int, start: Int, end: Int) -> Int {
+  if position < start { position } else { position - start - 1 + end }
 }
 
 // Returns the weighted mean of each column of logs. The sums are exact, so the order of the rows
@@ -247,6 +284,8 @@ pub fn Ratios.weights(self) -> List<FineWeight> {
 
 // Returns the log of several parts' sum. For just one part, that's exactly its own log.
 fn log_of_sum(logs: [Log]) -> i128 {
+  claim if logs.size == 1 { result == logs[0] }
+
   if logs.size == 1 { return logs[0] }
   top = logs.max() else panic("there's at least one part")
   log_of_ratio(math.exact_sum(logs.map(log => ratio_of_log(log - top))), 1.0) + top
