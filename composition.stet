@@ -137,6 +137,15 @@ pub fn Composition.round(self, total: Int) -> List<(Text, Int)> fails Problem {
 // A row in whole units for each group and each part, with a group's followed by those within it.
 // A group's members add up to exactly its number, and the outermost rows to exactly `total`.
 pub fn Composition.subtotals(self, grouping: Grouping, total: Int) -> List<Row> fails Problem {
+  claim fails == (total < 0 or not fits(grouping, @parts))
+  claim if succeeds {
+    subtotals.add_up(result, total) and every row in result { row.units >= 0 }
+  }
+
+  claim if succeeds {
+    tree_of(grouping, @parts).is_shown_by(result, @ratios.weights(), total)
+  }
+
   if total < 0 { fail :negative_total }
   tree_of(grouping, @parts).rows(@ratios, total)
 }

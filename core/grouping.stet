@@ -114,14 +114,36 @@ pub fn merged_parts(grouping: Grouping, whole: Parts) -> Map<Str, List<Size>> fa
 }
 
 pub fn tree_of(grouping: Grouping, whole: Parts) -> Tree fails Problem {
+  spec first_part = grouping.groups.size + 1
+
+  claim succeeds == fits(grouping, whole)
+  claim if succeeds {
+    result.first_part == first_part and result.names.size == first_part + whole.size()
+  }
+
+  claim if succeeds {
+    every at, holder in grouping.holders {
+      result.names[at + 1] == grouping.groups.key_at(at)
+        and result.holders[at + 1] == (holder else -1) + 1
+    }
+  }
+
+  claim if succeeds {
+    every at in 0..whole.size() {
+      result.names[first_part + at] == whole.name_at(at)
+        and result.holders[first_part + at]
+          == (grouping.listed_parts.get(whole.name_at(at)) else -1) + 1
+    }
+  }
+
   grouping.check_fit(whole)
   parts = whole.names.keys()
   holders = [none] + grouping.holders + parts.map(name => grouping.listed_parts.get(name))
-  Tree {
+  Tree(
     names: [""] + grouping.groups.keys() + parts,
     holders: holders.map(holder => if holder is some(group) { group + 1 } else { 0 }),
     first_part: grouping.groups.size + 1,
-  }
+  )
 }
 
 // The name of the outermost group around a part, or its own if it stands alone.

@@ -200,14 +200,17 @@ fn sizes_tied_at_cutoff(logs: [Int], priorities: [i128], spare_units: Int) -> Li
 
 // Divides `total * weight` by `whole`. If that product doesn't fit in an i128, this is long
 // division, with digits that are as large as will fit.
+// allow(deep-input): each call takes at least two bits off the total.
 fn quota(total: Int, weight: i128, whole: i128) -> (Int, i128) {
   require total >= 0, 0 <= weight <= whole, 0 < whole <= fractions.most_parts * heaviest_fine
   decreases total
 
+  claim terminates
   claim result.0 * whole + result.1 == total * weight and 0 <= result.1 < whole
 
   if weight.checked_mul(total) is some(product) { return (Int(product / whole), product % whole) }
   base = (i128(1) << 126) / whole
+  prove base >= 2 and total > 0 and total / base < total
   (high, carry) = quota(Int(total / base), weight, whole)
   low = carry * base + total % base * weight
   (Int(high * base + low / whole), low % whole)

@@ -1,48 +1,208 @@
 // Rounds groups and parts to whole numbers, so that each group's members add up to it.
 
+part proofs/subtotals
+
 import math
 import ./ratios { Log, Ratios }
-import ./rounding { FineWeight }
+import ./rounding { FineWeight, is_rounded_quota }
 
 // A line of subtotals. The depth is 0 for an outermost group or a lone part.
 pub data Row { name: Text, depth: Int, is_group: Bool, units: Int }
 
 // A whole and its groups. Node 0 is the whole, the groups come next, and the parts are last.
-pub data Tree {
-  names: List<Text>,
+pub type Tree {
+  pub readonly names: List<Text>,
   // The node that each is a member of, which is an earlier one. The whole has itself.
-  holders: List<Size>,
-  first_part: Size,
+  pub readonly holders: List<Size>,
+  pub readonly first_part: Size,
 }
+  claim @names.size == @holders.size and are_holders(@holders, @first_part)
 
 // What rounding needs to know of each node.
 type Nodes { weights: List<i128>, logs: List<Int>, members: List<List<Size>> }
+  claim @weights.size > 0 and @members.size <= @weights.size and @weights[0] > 0
+  claim every weight in @weights { 0 <= weight <= @weights[0] }
+  claim every group, members in @members {
+    members.all(node => 0 < node < @weights.size)
+      and members.sum(node => @weights.get(node) else 0) == @weights[group]
+  }
 
-// A node that has its number, and is yet to be listed.
+// A node with its depth and its number.
 type Entry { node: Size, depth: Int, units: Int }
+
+pub spec fn are_holders(holders: [Size], first_part: Int) -> Bool {
+  1 <= first_part < holders.size
+    and every node in 1..holders.size { holders[node] < min(node, first_part) }
+}
+
+// The rows at one depth, until the first that's further out. After a group, those are its members.
+pub spec fn rows_at(depth: Int, rows: [Row]) -> [Row] {
+  first = rows.first() else return []
+  if first.depth < depth { return [] }
+  (if first.depth == depth { [first] } else { [] }) + rows_at(depth, rows[1..])
+}
+
+// A group's members, from one node on.
+pub spec fn Tree.members_from(self, first: Int, group: Int) -> [Int] {
+  decreases @holders.size - first
+
+  claim every node in result { first <= node < @holders.size }
+
+  holder = @holders.get(first) else return []
+  (if holder == group { [first] } else { [] }) + @members_from(first + 1, group)
+}
+
+pub spec fn Tree.members_of(self, group: Int) -> [Int] { @members_from(group + 1, group) }
+
+// A part has its own weight, and a group has the sum of its members'.
+pub spec fn Tree.weight_of(self, node: Int, parts: [FineWeight]) -> Int {
+  if node < @first_part {
+    @weight_from(node + 1, node, parts)
+  } else {
+    parts.get(node - @first_part) else 0
+  }
+}
+
+// The weight of a group's members, from one node on.
+spec fn Tree.weight_from(self, first: Int, group: Int, parts: [FineWeight]) -> Int {
+  decreases @holders.size - first
+
+  holder = @holders.get(first) else return 0
+  own = if first < @first_part {
+    @weight_from(first + 1, first, parts)
+  } else {
+    parts.get(first - @first_part) else 0
+  }
+
+  (if holder == group { own } else { 0 }) + @weight_from(first + 1, group, parts)
+}
+
+// Whether there's one row for each of a group's members, and no other.
+pub spec fn Tree.has_members(self, group: Int, rows: [Row]) -> Bool {
+  is_permutation(
+    rows.map(row => row.name),
+    @members_of(group).map(node => @names.get(node) else ""),
+  )
+}
+
+// Whether a row is this node's, with a number that's within a unit of its quota.
+pub spec fn Tree.is_row_of(self, node: Int, row: Row, parts: [FineWeight], total: Int) -> Bool {
+  @names.get(node) == row.name
+    and row.is_group == (node < @first_part)
+    and is_rounded_quota(row.units, @weight_of(node, parts), total, parts.sum())
+}
+
+// Whether the outermost rows are the whole's members, each row is some node's, and a group's row is
+// followed by those of its members.
+pub spec fn Tree.is_shown_by(self, rows: [Row], parts: [FineWeight], total: Int) -> Bool {
+  @has_members(0, rows_at(0, rows)) and every at, row in rows {
+    any node in 1..@holders.size {
+      @is_row_of(node, row, parts, total)
+        and (not row.is_group or @has_members(node, rows_at(row.depth + 1, rows[at + 1..])))
+    }
+  }
+}
+
+// Whether the outermost rows add up to the total, and each group's members to its own number.
+pub spec fn add_up(rows: [Row], total: Int) -> Bool {
+  rows.filter(row => row.depth == 0).sum(row => row.units) == total and every at, group in rows {
+    if group.is_group {
+      rows_at(group.depth + 1, rows[at + 1..]).sum(row => row.units) == group.units
+    }
+  }
+}
+
+pub fn Tree.new(take names: List<Text>, take holders: List<Size>, first_part: Size) -> Tree {
+  proved require names.size == holders.size, are_holders(holders, first_part)
+
+  Tree { names, holders, first_part }
+}
 
 // Returns a row for each group and each part, with a group's followed by those within it.
 pub fn Tree.rows(self, parts: Ratios, total: Int) -> List<Row> {
   require total >= 0, @first_part + parts.logs.size == @holders.size
 
-  nodes = Nodes { weights: @weights(parts.weights()), logs: @logs(parts.logs), members: @members() }
+  claim add_up(result, total) and every row in result { row.units >= 0 }
+  claim @is_shown_by(result, parts.weights(), total)
+
+  part_weights = parts.weights()
+  (weights, members) = (@weights(part_weights), @members())
+  prove every group, list in members {
+    list.sum(node => weights.get(node) else 0) == weights[group]
+  } by {
+    members_have_its_weight(self, part_weights, weights, group, list)
+  }
+
+  nodes = Nodes { weights, logs: @logs(parts.logs), members }
+  entries = nodes.entries(total)
+  rows = entries[1..].map(entry => @row_of(entry))
+  proof entries_make_rows(self, part_weights, nodes, entries, rows, total)
+  rows
+}
+
+fn Tree.row_of(self, entry: Entry) -> Row {
+  Row {
+    name: @names[entry.node],
+    depth: entry.depth,
+    is_group: entry.node < @first_part,
+    units: entry.units,
+  }
+}
+
+// Lists the whole, at a depth of -1, and then all that's within it.
+fn Nodes.entries(self, total: Int) -> List<Entry> {
+  proved require total >= 0
+
+  claim result.size > 0 and result[0] == Entry { node: 0, depth: -1, units: total }
+  claim every at in 1..result.size { result[at].depth >= 0 and result[at].node > 0 }
+  claim every entry in result { @is_near_quota(entry, total) }
+  claim @are_complete(result, [])
 
   // The next entry is the last. Recursion would run out of stack for deeply nested groups.
-  var pending = nodes.entries_within(Entry { node: 0, depth: -1, units: total }, total).reversed()
-  var rows = List<Row>()
+  var pending: List<Entry> = [Entry { node: 0, depth: -1, units: total }]
+  var listed = List<Entry>()
   while pending.pop() is some(entry) {
-    is_group = entry.node < @first_part
-    rows.push(Row { name: @names[entry.node], depth: entry.depth, is_group, units: entry.units })
-    if is_group {
-      pending.append(nodes.entries_within(entry, total).reversed())
+    invariant if listed.is_empty() {
+      pending == [Entry { node: 0, depth: -1, units: total }]
+    } else {
+      listed[0] == Entry { node: 0, depth: -1, units: total }
+        and every waiting in pending { waiting.depth >= 0 and waiting.node > 0 }
+    }
+
+    invariant every at in 1..listed.size { listed[at].depth >= 0 and listed[at].node > 0 }
+    invariant every done in listed { @is_near_quota(done, total) }
+    invariant every waiting in pending { @is_near_quota(waiting, total) }
+    invariant every i in 0..pending.size {
+      every j in 0..i { pending[j].depth <= pending[i].depth }
+    }
+
+    invariant @are_complete(listed, pending.reversed())
+
+    spec before = listed
+    spec rest = pending.reversed()
+    listed.push(entry)
+    if entry.node < @members.size {
+      inner = @entries_within(entry, total)
+      pending.append(inner.reversed())
+      prove pending.reversed() == inner + rest
+      proof listing_one_more(self, before, entry, inner, rest)
+    } else {
+      proof listing_one_more(self, before, entry, [], rest)
     }
   }
 
-  rows
+  listed
 }
 
 // Hands out a group's units to its members.
 fn Nodes.entries_within(self, group: Entry, total: Int) -> List<Entry> {
+  proved require group.node < @members.size, @is_near_quota(group, total)
+
+  claim @are_members_of(group, result)
+  claim every entry in result {
+    entry.depth == group.depth + 1 and entry.node > 0 and @is_near_quota(entry, total)
+  }
+
   members = @members[group.node]
   (weights, logs) = (members.map(node => @weights[node]), members.map(node => @logs[node]))
   counts = rounding.hand_out(group.units, weights, logs, total, @weights[0])
@@ -55,8 +215,27 @@ fn Nodes.entries_within(self, group: Entry, total: Int) -> List<Entry> {
 
 // A group's weight is exactly the sum of its members', so their quotas add up to its own.
 fn Tree.weights(self, parts: [FineWeight]) -> List<i128> {
+  proved require @first_part + parts.size == @holders.size
+
+  claim result.size == @holders.size and result[0] == parts.sum()
+  claim every node, weight in result {
+    weight == @weight_of(node, parts) and 0 <= weight <= result[0]
+  }
+
   var weights = List.filled(@first_part, i128(0)) + parts.map(weight => i128(weight))
-  for node in reverse 1..@holders.size { weights[@holders[node]] += weights[node] }
+  for node in reverse 1..@holders.size {
+    invariant weights.size == @holders.size and weights[..node].sum() == parts.sum()
+    invariant every weight in weights { 0 <= weight }
+    invariant every done in node..weights.size { weights[done] <= parts.sum() }
+    invariant every at in @first_part..weights.size { weights[at] == parts[at - @first_part] }
+    invariant every group in 0..@first_part {
+      weights[group] == @weight_from(max(node, group + 1), group, parts)
+    }
+
+    prove weights[node] == @weight_of(node, parts)
+    weights[@holders[node]] += weights[node]
+  }
+
   weights
 }
 
@@ -74,10 +253,19 @@ fn Tree.logs(self, parts: [Log]) -> List<Int> {
 
 // The members of the whole and of each group, in the order of their earliest parts.
 fn Tree.members(self) -> List<List<Size>> {
+  claim result.size == @first_part
+  claim every group, nodes in result {
+    is_permutation(nodes.map(node => Int(node)), @members_of(group))
+  }
+
   var earliest =
     List.filled_by(@holders.size, node => if node < @first_part { @holders.size } else { node })
   var members = List.filled(@first_part, List<Size>())
   for node in reverse 1..@holders.size {
+    invariant members.size == @first_part and every group, nodes in members {
+      is_permutation(nodes.map(member => Int(member)), @members_from(max(node, group + 1), group))
+    }
+
     holder = @holders[node]
     members[holder].push(node)
     earliest[holder] = min(earliest[holder], earliest[node])
