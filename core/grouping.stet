@@ -60,11 +60,6 @@ pub fn Grouping.new(declared: [Group]) -> Grouping fails Problem {
     invariant every _, group in listed_parts { group < groups.size }
 
     for member in members_of.get(groups.key_at(at)) else panic("only groups are added") {
-      invariant holders.size == groups.size and outermost.size == groups.size and at < groups.size
-      invariant every i, holder in holders { holder is none or holder is some(group) and group < i }
-      invariant every group in outermost { group < groups.size }
-      invariant every _, group in listed_parts { group < groups.size }
-
       if not members_of.has(member) {
         listed_parts[member] = at
       } else if groups.add(member) {

@@ -210,7 +210,6 @@ fn quota(total: Int, weight: i128, whole: i128) -> (Int, i128) {
 
   if weight.checked_mul(total) is some(product) { return (Int(product / whole), product % whole) }
   base = (i128(1) << 126) / whole
-  prove base >= 2 and total > 0 and total / base < total
   (high, carry) = quota(Int(total / base), weight, whole)
   low = carry * base + total % base * weight
   (Int(high * base + low / whole), low % whole)

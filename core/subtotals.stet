@@ -232,7 +232,6 @@ fn Tree.weights(self, parts: [FineWeight]) -> List<i128> {
       weights[group] == @weight_from(max(node, group + 1), group, parts)
     }
 
-    prove weights[node] == @weight_of(node, parts)
     weights[@holders[node]] += weights[node]
   }
 

@@ -49,8 +49,6 @@ proof fn listing_one_more(
       == entries_at(group.depth + 1, listed[at + 1..] + ([next] + rest))
   } by {
     members_are_skipped(listed[at + 1..], next, inner, rest, group.depth + 1)
-    prove (listed + [next])[at + 1..] + (inner + rest)
-      == listed[at + 1..] + ([next] + (inner + rest))
   }
 }
 
@@ -103,10 +101,6 @@ proof fn members_have_its_weight(
 
   claim members.all(node => 0 < node < weights.size)
   claim members.sum(node => weights.get(node) else 0) == weights[group]
-
-  prove every at in 0..members.size {
-    tree.members_of(group).has(members.map(other => Int(other))[at])
-  }
 
   weight_is_a_sum(tree, group + 1, group, parts)
   permutation_sum(
