@@ -1,5 +1,11 @@
 # Notes
 
+## Open question
+- Should sizes that count as equal always tie, whatever the total? Today they only break a tie
+  between remainders. Above a total of a million, rounding error can part two remainders, so a group
+  of 1 and 4 may lose a unit to a later part of 5. Making them tie would weaken the proved rule that
+  the spare units go to the largest remainders, to a billionth of a unit.
+
 ## Rules that must always hold
 1. No average, trend or other result gives me a share that's negative, zero or not a number, and
    my shares add up to the whole.

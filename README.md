@@ -45,8 +45,7 @@ demo/main.stet is a longer example.
 | Apply or undo a change | `add(change)`, `subtract(change)`, `scale(factor)` |
 | Compare two values | `distance(other)`, `has_same_shares(other)` |
 | Leave parts out | `drop(name)`, `keep(names)` |
-| Merge groups of parts | `Grouping(groups)`, then `merge(grouping)` |
-| Divide a part | `split(name, pattern)` |
+| Merge groups of parts, or split one part | `merge(grouping)`, `split(name, pattern)` |
 | Average | `composition.mean(samples)`, `composition.weighted_mean(weights_and_samples)` |
 | Go between two values, or past them | `interpolate(end, fraction)` |
 | Extend a trend | `Trend.fit(times_and_samples)`, then `at(time)` or `change_over(duration)` |
@@ -57,8 +56,9 @@ That includes `:too_extreme`, when one part would be more than 2^1000 times anot
 not much smaller than that would be zero as a float.
 
 **Ties.** Rounding gives the spare units to the largest remainders. A tie goes to the larger, and
-then to the earlier. Sizes count as equal to within one part in 10^12, measured from the size at which
-the spare units run out. So rounding error doesn't make one of two equal parts the larger.
+then to the earlier. Sizes count as equal to within one part in 10^12, measured from the size at
+which the spare units run out. So rounding error doesn't make one of two equal parts the larger.
+Above a total of a million, it can make one remainder the larger, and then there's no tie to break.
 
 **Zeros.** `Composition(amounts)` refuses a zero. With `replacing_zeros`, the policy is one of these:
 
@@ -92,6 +92,60 @@ them, so the wrong one gives wrong shares and doesn't fail. When numbers come ba
 tool, put them into the `values` of the coordinates that they came from, which keeps the records and
 the basis.
 
+## Groups
+
+Declare a grouping once, and use it on any whole that has its parts. A member is a part or another
+group, to any depth, and a part that no group lists stands alone. At every level, things come in the
+whole's order, with a group in the place of its earliest part.
+
+```stet
+import local/composition { Composition, Group, Grouping }
+
+fn main() {
+  budget = Composition([("rent", 820.0), ("food", 470.0), ("power", 130.0), ("water", 80.0)])
+  headings = Grouping([
+    Group { name: "housing", members: ["rent", "utilities"] },
+    Group { name: "utilities", members: ["power", "water"] },
+  ])
+
+  merged = budget.merge(headings)
+  Console.print("{merged}")  // housing 68.7%, food 31.3%
+
+  meals = Composition([("food", 4.0), ("cafe", 1.0)])
+  Console.print("{merged.split("food", meals)}")  // housing 68.7%, food 25.1%, cafe 6.2%
+
+  for row in budget.subtotals(headings, 100) {
+    Console.print("{"  ".repeat(row.depth)}{row.name} {row.units}")
+  }
+  // housing 69
+  //   rent 55
+  //   utilities 14
+  //     power 9
+  //     water 5
+  // food 31
+}
+```
+
+`merge` gives one part for each outermost group and each lone part. `split` puts a pattern's parts
+in the place of one part, whose name the pattern may reuse. Both keep every record, under its
+original part's name, and both can fail with `:too_extreme`.
+
+**Merging before averaging differs from merging after.** A mean is geometric, and a merge adds. Take
+a 9, b 1, c 10 and a 1, b 9, c 10, with a group of a and b. The group is 50% of each sample, and of
+the mean of the merged samples, but it's 37.5% of their mean if you merge that. The same goes for
+trends. If it's the groups that you want to average or forecast, merge first.
+
+`subtotals` gives a `Row` for every group and part, with its `name`, `depth`, `is_group` and
+`units`. Each row starts with its quota rounded down. The total's spare units go to the outermost
+rows with the largest remainders, and then each group's go to its members, and so on inward. So a
+part's number may differ from `round`'s, unless there are no groups.
+
+| Call | Fails, and names the culprit, with |
+|-|-|
+| `Grouping(groups)` | `:no_members`, `:repeated_group`, `:repeated_member`, `:group_within_itself` |
+| `merge`, `subtotals` | `:unknown_member`, `:group_named_as_part` |
+| `split` | `:unknown_part`, or `:repeated_part` if the pattern has the name of another part |
+
 ## What's proved
 
 Ratios are stored as logarithms in fixed point, so adding and dropping don't round. These hold for
@@ -114,9 +168,9 @@ only tested. The numbers are those of the rules in NOTES.md.
 4. **Zeros.** `Composition(amounts)` refuses every zero. `replacing_zeros` accepts one only if the
    policy covers it, and its `replacements()` are then one record for each zero and nothing else, in
    the order of the parts. Every later result lists all the records of the values that it was
-   computed from, and no others, **unless SHA-256 has a collision.** Merging skips records that both
-   sides have, and knows them by their hash. The proof shows that a call which lost a record would
-   have met two different messages with the same SHA-256, and no such pair is known.
+   computed from, and no others, **unless SHA-256 has a collision.** Combining two values skips the
+   records that both have, and knows them by their hash. The proof shows that a call which lost a
+   record would have met two different messages with the same SHA-256, and no such pair is known.
 5. **Undoing.** `add` multiplies ratios, and `subtract` divides them. They fail only if the names
    differ or the result is too extreme, and each undoes the other exactly.
 6. **Names.** `add`, `subtract`, `interpolate`, `distance`, both means, trends and `coordinates` look
@@ -132,6 +186,17 @@ only tested. The numbers are those of the rules in NOTES.md.
    same parts and the same `contrasts()`, whatever values they've been given. If they have the right
    number of values, they fail with `:another_basis` exactly when the basis isn't the same.
    `Coordinates(values)` are never refused for that. Unlike 4, this doesn't rest on a hash.
+10. **Subtotals add up.** Each group's row is followed by one row for each of its members, one level
+    further in, and those add up to exactly its number. The outermost rows add up to exactly the
+    total. `subtotals` only fails for a negative total, or a grouping that doesn't fit the whole.
+11. **Subtotals are near their quotas.** No row is negative, or more than one unit from its quota. A
+    part's quota comes from the same weights as in 2, and a group's is the sum of its members'.
+12. **Merging and splitting.** Both keep every record, as in 4. The ratios among a merge's lone
+    parts stay exactly the same, as do those among a split's other parts, and among its pattern's.
+    If the names fit, they only fail as too extreme. That the other parts' shares stay is only
+    tested.
+
+10 to 12 take a `Grouping` as it's stored. That it holds the groups you declared is only tested.
 
 ## What's only tested
 
@@ -144,6 +209,8 @@ Whatever is worked out in floats is compared with the textbook formulas, on gene
 - That a rounded part is near its share times the total. The proof gives the two halves of that,
   in 2 above, and doesn't join them.
 - The values of scaling, of interpolation between its ends, of distances and of trends.
+- The share of a merged group, and the share that a pattern's parts have together. So the same goes
+  for the other parts' shares, and for when a merge or a split is too extreme.
 - That coordinates convert back, by their basis or an equal one, and keep distances, and that the
   first ones are the chosen contrasts.
 
@@ -153,10 +220,15 @@ These are only tested too:
   only fail when they have to.
 - Looking up a policy's value for a zero, and using it.
 - The order of the records of several samples, and how many times each is listed.
-- How ties in rounding are broken.
+- How ties in rounding and in subtotals are broken.
+- Which groupings are refused when they're declared, and the culprit that each failure names.
+- The names of merged groups, and the order of the parts and rows that a merge, a split or subtotals
+  give.
+- Which rows of subtotals get the spare units, and that with no groups they're the same as `round`.
 
-test/large.stet runs the main calls on 100,000 parts and on 100,000 samples. test/combining.stet
-limits the time and memory that it takes to use a mean or a trend with many records.
+test/large.stet runs the main calls on 100,000 parts, with groups side by side and all nested, and
+on 100,000 samples. test/combining.stet limits the time and memory that it takes to use a mean or a
+trend with many records.
 
 ## What's checked at run time
 
