@@ -76,6 +76,17 @@ pub fn matches(whole: Composition, amounts: [F64], tolerance: F64 = 1e-14) -> Bo
   true
 }
 
+// The largest amount over the smallest, as a fraction of the limit of 2^1000.
+pub fn spread(amounts: [F64]) -> F64 {
+  var largest = amounts[0], smallest = amounts[0]
+  for amount in amounts {
+    largest = max(largest, amount)
+    smallest = min(smallest, amount)
+  }
+
+  largest / smallest.ldexp(1000)
+}
+
 pub fn is_valid(whole: Composition) -> Bool {
   var total = 0.0
   for (_, share) in whole.shares() {

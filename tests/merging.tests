@@ -29,14 +29,16 @@ test "merging adds up amounts, and keeps the lone parts' ratios exactly" (
   outermost = helpers.members_in_order(none, groups)
   sums =
     outermost.map(name => math.exact_sum(helpers.parts_in(name, groups).map(at => amounts[at])))
-  is_too_wide = sums.any(a => sums.any(b => a > b.ldexp(1000)))
+
+  // Floats can't tell which side of the limit a result is on, if it's within rounding of it.
+  spread = helpers.spread(sums)
   whole = of(amounts)
   merged = whole.merge(Grouping(groups)) catch :too_extreme {
-    expect is_too_wide
+    expect spread > 1.0 - 2e-15
     return
   }
 
-  expect not is_too_wide and merged.names() == outermost and matches(merged, sums)
+  expect spread < 1.0 + 2e-15 and merged.names() == outermost and matches(merged, sums)
   lone = outermost.filter(name => whole.has(name))
   if not lone.is_empty() { expect merged.keep(lone).has_same_shares(whole.keep(lone)) }
 }

@@ -28,13 +28,15 @@ test "splitting multiplies shares, and keeps ratios exactly" (
   expected = amounts[..position]
     + closed(pieces).map(share => share * amounts[position])
     + amounts[position + 1..]
-  is_too_wide = expected.any(a => expected.any(b => a > b.ldexp(1000)))
+
+  // Floats can't tell which side of the limit a result is on, if it's within rounding of it.
+  spread = helpers.spread(expected)
   result = whole.split(names[position], pattern) catch :too_extreme {
-    expect is_too_wide
+    expect spread > 1.0 - 2e-15
     return
   }
 
-  expect not is_too_wide and matches(result, expected)
+  expect spread < 1.0 + 2e-15 and matches(result, expected)
   expect result.names() == names[..position] + names[4..] + names[position + 1..4]
   for source in [whole.drop(names[position]), pattern] {
     expect result.keep(source.names()).has_same_shares(source)
@@ -46,6 +48,13 @@ test "a split is refused past the limit of 2^1000" {
   expect whole.split("d", Composition.even(["x", "y", "z"])) fails :too_extreme
   expect whole.split("d", Composition.even(["x", "y"])).ratio("a", "x") == F64(1.0).ldexp(1000)
   expect whole.split("d", Composition.even(["x", "y", "a"])) fails :repeated_part("a")
+}
+
+test "a split that's only just past the limit is refused" {
+  // The widest ratio would be 2^1000 times a number just above 1.
+  whole = of([1.00001, 1.00001, F64(1.00004).ldexp(-499), F64(1.00002).ldexp(3)])
+  pattern = Composition([("x", F64(1.00004).ldexp(499)), ("y", 2.00004), ("z", 2.00004)])
+  expect whole.split("c", pattern) fails :too_extreme
 }
 
 test "a split has the records of both, under their own parts' names" {
