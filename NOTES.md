@@ -1,10 +1,10 @@
 # Notes
 
 ## Open question
-- Should sizes that count as equal always tie, whatever the total? Today they only break a tie
-  between remainders. Above a total of a million, rounding error can part two remainders, so a group
-  of 1 and 4 may lose a unit to a later part of 5. Making them tie would weaken the proved rule that
-  the spare units go to the largest remainders, to a billionth of a unit.
+- May showing every part as at least 1 put another part more than one unit off? Taking the units as
+  the ticket says would show 997, 1, 1, 1 as 97, 1, 1, 1 of 100, where the first is 99.7. That breaks
+  rule 2, which the ticket doesn't mention, so today it's refused. This is likely whenever a whole
+  has several traces and few large parts. If you'd rather have 97, rule 2 needs an exception.
 
 ## Rules that must always hold
 1. No average, trend or other result gives me a share that's negative, zero or not a number, and
@@ -26,15 +26,25 @@
     precision.
 12. Merging and splitting lose no record, and leave every other part's share as it was, up to
     rounding.
+13. No answer from `round_at_least_one` shows a part as 0.
+14. Where plain rounding shows no 0, `round_at_least_one` gives exactly the same numbers.
 
 ## Other rules
 - Rounding gives the spare units to the largest remainders. Remainders within half a billionth of a
   unit of the cutoff are a tie, which goes to the larger part or group, and then to the earlier one.
   Sizes within one part in 10^12 of the size at the cutoff count as equal.
-- Above a total of a million, a rounding tie may go either way, since the shares' 15 digits can't
-  always show it. Between parts with exactly the same share, it still goes to the earlier.
-- A total of 0 can be displayed, and a negative one is refused. Subtotals report that before a
-  grouping that doesn't fit the whole.
+- `round_at_least_one` starts from plain rounding, and gives 1 to each part that has 0. Each of those
+  units comes from the part whose number less its quota is then the highest, among those that have 2
+  or more and would still keep rule 2. In a tie the smaller part gives, and then the later one. The
+  tolerances are plain rounding's, and the cutoff is the last unit that's given.
+- It refuses a negative total, then one that's less than the number of parts, and then one for which
+  no numbers keep both rule 2 and rule 13. A part may be exactly one unit below its quota, and 2
+  parts in 10^15 of that quota are allowed for the shares' precision.
+- Above a total of a million, a rounding tie may go either way, even between sizes that count as
+  equal, since the shares' 15 digits can't always show it. Between parts with exactly the same share,
+  it still favors the earlier.
+- Plain rounding and subtotals can display a total of 0, and refuse a negative one. Subtotals report
+  that before a grouping that doesn't fit the whole.
 - A grouping with several faults is refused for one of them, which may depend on the order that it
   was listed in. A group that's named as being within itself always is.
 - Merging and splitting report a wrong name before a result that's too extreme.
