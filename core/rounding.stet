@@ -144,11 +144,7 @@ pub fn hand_out(units: Int, weights: [i128], logs: [Int], total: Int, whole: i12
   // A group that was rounded up can have a unit for every member, and then there's no cutoff.
   if left == counts.size { return counts.map(count => count + 1) }
 
-  margin = whole / margins_in_a_unit
-  priorities = tied_at_cutoff(remainders, left, margin)
-  sizes = sizes_tied_at_cutoff(logs, priorities, left)
-  var order = List.filled_by(weights.size, at => at)
-  order.sort_by(at => (-priorities[at], -sizes[at]))
+  order = ranking(remainders, logs, left, whole)
 
   spec floors = counts
   for rank in 0..left {
@@ -162,7 +158,9 @@ pub fn hand_out(units: Int, weights: [i128], logs: [Int], total: Int, whole: i12
 
   prove every i in 0..counts.size {
     every j in 0..counts.size {
-      if counts[i] > floors[i] and counts[j] == floors[j] { priorities[i] >= priorities[j] }
+      if counts[i] > floors[i] and counts[j] == floors[j] {
+        remainders[j] - remainders[i] <= whole / 1_000_000_000
+      }
     }
   } by {
     // Both are in the order, and the one that got a unit came first.
@@ -170,6 +168,25 @@ pub fn hand_out(units: Int, weights: [i128], logs: [Int], total: Int, whole: i12
   }
 
   counts
+}
+
+// Returns the members' positions, beginning with the `spare_units` that have the best right to a
+// unit. One unit of a remainder is `whole`.
+fn ranking(remainders: [i128], logs: [Int], spare_units: Int, whole: i128) -> List<Int> {
+  require whole > 0
+
+  claim is_permutation(result, range_list(0, remainders.size))
+  claim every later in 0..result.size {
+    every earlier in 0..later {
+      remainders[result[later]] - remainders[result[earlier]] <= whole / 1_000_000_000
+    }
+  }
+
+  priorities = tied_at_cutoff(remainders, spare_units, whole / margins_in_a_unit)
+  sizes = sizes_tied_at_cutoff(logs, priorities, spare_units)
+  var order = List.filled_by(remainders.size, at => at)
+  order.sort_by(at => (-priorities[at], -sizes[at]))
+  order
 }
 
 // Makes the remainders equal if they're within `margin` of the largest that gets no spare unit.
