@@ -134,6 +134,18 @@ pub fn Composition.round(self, total: Int) -> List<(Text, Int)> fails Problem {
   List.filled_by(counts.size, at => (Text(@parts.name_at(at)), counts[at]))
 }
 
+// The same as `round`, but a part that would get 0 gets 1, and the other parts give up those units.
+// It fails if the total is less than the number of parts, or if a part would have to be shown as
+// more than one unit below its share.
+pub fn Composition.round_at_least_one(self, total: Int) -> List<(Text, Int)> fails Problem {
+  if total < 0 { fail :negative_total }
+  if total < @parts.size() { fail :fewer_units_than_parts(@parts.size()) }
+  weights = @ratios.weights()
+  plain = rounding.apportion(weights, @ratios.logs, total)
+  counts = rounding.raise_zeros(plain, weights, @ratios.logs, total) else fail :no_units_to_spare
+  List.filled_by(counts.size, at => (Text(@parts.name_at(at)), counts[at]))
+}
+
 // A row in whole units for each group and each part, with a group's followed by those within it.
 // A group's members add up to exactly its number, and the outermost rows to exactly `total`.
 pub fn Composition.subtotals(self, grouping: Grouping, total: Int) -> List<Row> fails Problem {

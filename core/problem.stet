@@ -26,6 +26,8 @@ pub type Problem =
   | group_within_itself(Text)
   | unknown_member(Text)
   | group_named_as_part(Text)
+  | fewer_units_than_parts(Int)
+  | no_units_to_spare
 
 pub Problem is Shown {
   fn text(self) -> Text {
@@ -59,6 +61,10 @@ pub Problem is Shown {
       :group_within_itself(name) => "the group \"{name}\" is within itself"
       :unknown_member(name) => "the member \"{name}\" is neither a group nor a part"
       :group_named_as_part(name) => "the group \"{name}\" has the name of a part"
+      :fewer_units_than_parts(count) =>
+        "the total is less than the number of parts, {count}, so they can't each show at least 1"
+      :no_units_to_spare =>
+        "showing every part as at least 1 would put a part more than one unit below its share"
     }
   }
 }

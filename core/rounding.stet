@@ -1,6 +1,6 @@
 // Rounds shares to whole numbers that add up to a total, by the largest remainder method.
 
-part proofs/rounding
+part at_least_one, proofs/rounding
 
 import sorted
 import ./fractions
@@ -93,6 +93,17 @@ pub fn apportion(weights: [FineWeight], logs: [Log], total: Int) -> List<Int> {
   claim follows_largest_remainders(result, weights, total)
   claim every at, count in result { keeps_whole_quota(count, weights, at, total) }
 
+  counts = hand_out(total, weights, logs, total, sum_of(weights))
+  prove every at, count in counts { keeps_whole_quota(count, weights, at, total) } by {
+    whole_quotas_stay(counts, weights, at, total)
+  }
+
+  counts
+}
+
+fn sum_of(weights: [FineWeight]) -> i128 {
+  claim result == weights.sum()
+
   var whole = i128(0)
   for at, weight in weights {
     invariant whole == weights[..at].sum() and whole <= at * heaviest_fine
@@ -100,12 +111,7 @@ pub fn apportion(weights: [FineWeight], logs: [Log], total: Int) -> List<Int> {
     whole += weight
   }
 
-  counts = hand_out(total, weights, logs, total, whole)
-  prove every at, count in counts { keeps_whole_quota(count, weights, at, total) } by {
-    whole_quotas_stay(counts, weights, at, total)
-  }
-
-  counts
+  whole
 }
 
 // Hands out `units` to some members of a whole, whose quotas are `total * weight / whole`. The
