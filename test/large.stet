@@ -56,6 +56,37 @@ fn many_parts() {
   })
 }
 
+fn many_traces() {
+  names = List.filled_by(count, at => "part {at}")
+
+  // Every other part is a trace, and its unit comes from one of 50,000 that all tie.
+  check("at least 1, with half of the parts giving", () => {
+    amounts = List.filled_by(count, at => (names[at][..], if at % 2 == 0 { 2.75 } else { 0.25 }))
+    rows = Composition(amounts).round_at_least_one(count / 2 * 3)
+    rows.map(((_, units)) => units) == List.filled_by(count, at => 2 - at % 2)
+  })
+
+  check("at least 1, with just enough units", () => {
+    amounts = List.filled_by(count, at => (names[at][..], F64(at + 1)))
+    Composition(amounts).round_at_least_one(count).all(((_, units)) => units == 1)
+  })
+
+  // This has the most rounds, since the shares' precision is then some 18,000 units.
+  for traces in [18_000, count - 1] {
+    check("at least 1, with one part giving {traces} units", () => {
+      amounts = List.filled_by(count, at => {
+        (names[at][..], if at == 0 { 1.0 } else if at <= traces { 1e-30 } else { 1.2e-19 })
+      })
+
+      rows = Composition(amounts).round_at_least_one(Int.max_value()) catch :no_units_to_spare {
+        return traces == count - 1
+      }
+
+      traces < count - 1 and rows[1..].all(((_, units)) => units == 1)
+    })
+  }
+}
+
 fn many_groups() {
   names = List.filled_by(count, at => "part {at}")
   amounts = List.filled_by(count, at => (names[at][..], F64(at % 1000)))
@@ -185,6 +216,7 @@ fn many_samples() {
 
 fn main() {
   many_parts()
+  many_traces()
   many_groups()
   many_merges()
   many_samples()

@@ -1,5 +1,5 @@
-import composition { Composition, Problem }
-import ./helpers { of }
+import composition { Basis, Composition, Problem }
+import ./helpers { Count, WideSample, of }
 
 fn shown(amounts: [F64], total: Int) -> List<Int> {
   of(amounts).round_at_least_one(total).map(((_, count)) => count)
@@ -59,4 +59,142 @@ test "a part may be one unit below its quota, and no more" {
   expect shown([997.0, 1.0, 1.0, 1.0], 1000) == [997, 1, 1, 1]
   expect "{Problem.no_units_to_spare}"
     == "showing every part as at least 1 would put a part more than one unit below its share"
+}
+
+// Takes one unit at a time in exact arithmetic, as the ticket says. Only at the end does it look at
+// whether that left a part more than a unit off, and then it returns none.
+fn model(amounts: [Int], total: Int) -> List<Int>? {
+  whole = amounts.sum()
+  var counts = plain(amounts.map(amount => F64(amount)), total).map(count => max(count, 1))
+  while counts.sum() > total {
+    giver = List
+        .filled_by(amounts.size, at => at)
+        .filter(at => counts[at] >= 2)
+        .max_by(at => (counts[at] * whole - amounts[at] * total, -amounts[at], at))
+      else panic("there's a unit for each part")
+    counts[giver] -= 1
+  }
+
+  for at, count in counts {
+    if (count * whole - amounts[at] * total).abs() > whole { return none }
+  }
+
+  counts
+}
+
+fn answer(whole: Composition, total: Int) -> List<Int>? {
+  rows = whole.round_at_least_one(total) catch :no_units_to_spare { return none }
+  rows.map(((_, count)) => count)
+}
+
+fn expect_model(amounts: [Int], total: Int) {
+  expect answer(of(amounts.map(amount => F64(amount))), total) == model(amounts, total)
+}
+
+test "small amounts follow the model, ties and refusals included" {
+  for code in 0..12 * 12 * 12 {
+    (a, b, c) = (code % 12 + 1, code / 12 % 12 + 1, code / 144 + 1)
+    for amounts in [[a, 1, 3 * b, 5 * c, 1], [1, 10 * a, 10 * b, 2, 10 * c]] {
+      for total in [5, 6, 7, 10, 24, 100] { expect_model(amounts, total) }
+    }
+  }
+}
+
+type Halvings = Int where 0 <= it <= 20
+type Total = Int where 8 <= it <= 2000
+
+test "any mix of large and small parts follows the model" (
+  counts: [Count; 8],
+  halvings: [Halvings; 8],
+  total: Total,
+) {
+  amounts = List.filled_by(8, at => (Int(counts[at]) >> halvings[at]) + 1)
+  for size in 1..=8 {
+    for units in [size, size + 1, 2 * size, 24, 100, total] { expect_model(amounts[..size], units) }
+  }
+}
+
+type Twentieths = Int where 0 <= it < 20
+
+test "ties and whole quotas follow the model, for totals up to a million" (
+  sizes: [Count; 3],
+  remainders: [Twentieths; 2],
+  traces: [Twentieths; 3],
+) {
+  // Each amount is its quota in twentieths of a unit. The first two have the same remainder.
+  amounts = [
+    20 * sizes[0] + remainders[0],
+    20 * 8 * sizes[1] + remainders[0],
+    20 * sizes[2] + remainders[1],
+  ] + traces.map(trace => trace + 1)
+  for size in 4..=6 {
+    total = amounts[..size].sum() / 20 + 1
+    expect_model(amounts[..size] + [20 * total - amounts[..size].sum()], total)
+  }
+}
+
+test "no part is 0 or far from its quota, whatever the total" (sample: WideSample, total: Int) {
+  amounts = sample.amounts()
+  if total < 0 {
+    expect shown(amounts, total) fails :negative_total
+    return
+  }
+
+  if total < 4 {
+    expect shown(amounts, total) fails :fewer_units_than_parts(4)
+    return
+  }
+
+  (before, after) = (plain(amounts, total), answer(sample.whole(), total))
+  if not before.has(0) { expect after == before }
+  quotas = helpers.closed(amounts).map(share => share * F64(total))
+  counts = after else {
+    // Even the lowest numbers that are within a unit of their quotas are too many.
+    expect quotas.sum(quota => i128(max(quota.ceil() - 1.0, 1.0).to_int() else total)) > total
+    return
+  }
+
+  expect counts.sum() == total
+  for at, quota in quotas {
+    // The 2e-15 that's allowed for a share's precision comes on top of that share's own error.
+    expect counts[at] >= 1 and F64(counts[at]).is_near(quota, 1.0 + quota * 4e-15)
+  }
+}
+
+test "a total that's finer than the shares' precision has units to spare" {
+  total = Int.max_value()
+  expect shown([1.0, 1e-30, 1e-30, 1e-30], total) == [total - 3, 1, 1, 1]
+  expect shown([1.0, 1e-30, 1.0, 1e-30, 1e-30, 1e-30, 1e-30], 1 << 62)
+    == [(1 << 61) - 2, 1, (1 << 61) - 3, 1, 1, 1, 1]
+
+  // A quota of 10.2 is known precisely, so it stays within a unit.
+  expect shown([1.0, 10.2e-18, 1e-30, 1e-30, 1e-30], 1_000_000_000_000_000_000)[1..]
+    == [10, 1, 1, 1]
+}
+
+test "a trip through coordinates changes no tie, and no refusal" {
+  basis = Basis(helpers.names[..4])
+  for code in 0..20 * 20 * 4 {
+    amounts = [(code % 20 + 1) * 7, 1, (code / 20 % 20 + 1) * 7, code / 400 + 1]
+    back = basis.composition(basis.coordinates(of(amounts.map(amount => F64(amount)))))
+    for total in [4, 7, 10, 24, 100] { expect answer(back, total) == model(amounts, total) }
+  }
+}
+
+test "ties have plain rounding's tolerances" {
+  // The first part is 0.4 and then 0.6 of a billionth of a unit further below its quota.
+  expect shown([29.8 + 2e-10, 69.8 - 2e-10, 0.4], 100) == [29, 70, 1]
+  expect shown([29.8 + 3e-10, 69.8 - 3e-10, 0.4], 100) == [30, 69, 1]
+
+  expect shown([49.8, 49.8 * (1.0 + 0.9e-12), 0.4], 100) == [50, 49, 1]
+  expect shown([49.8, 49.8 * (1.0 + 1.1e-12), 0.4], 100) == [49, 50, 1]
+}
+
+test "a run of nearly equal sizes doesn't make its ends equal" {
+  amounts = List.filled_by(7, at => 1.0 + F64(at) * 0.6e-12) + [1e-3]
+  expect shown(amounts, 14) == [2, 1, 2, 2, 2, 2, 2, 1]
+}
+
+test "a part that can't spare a unit doesn't give one in a tie" {
+  expect shown([30.0 + 1e-10, 69.0 - 1e-10, 0.6, 0.4], 100) == [30, 68, 1, 1]
 }
