@@ -138,6 +138,33 @@ pub fn Composition.round(self, total: Int) -> List<(Text, Int)> fails Problem {
 // It fails if the total is less than the number of parts, or if a part would have to be shown as
 // more than one unit below its share.
 pub fn Composition.round_at_least_one(self, total: Int) -> List<(Text, Int)> fails Problem {
+  claim if succeeds {
+    result.size == @parts.size()
+      and every at, (name, count) in result { name == @parts.name_at(at) and count >= 1 }
+  }
+
+  claim if succeeds {
+    rounding.shows_every_part(result.map(((_, count)) => count), @ratios.weights(), total)
+  }
+
+  // It's only refused if there's no such answer.
+  claim if fails and @ratios.weights() returns weights {
+    every counts: List<Int> { not rounding.shows_every_part(counts, weights, total) }
+  }
+
+  claim if @round(total) returns plain and plain.all(((_, count)) => count != 0) {
+    succeeds and result == plain
+  }
+
+  claim if succeeds and @round(total) returns plain {
+    rounding.takes_from_highest(
+      result.map(((_, count)) => count),
+      plain.map(((_, count)) => count),
+      @ratios.weights(),
+      total,
+    )
+  }
+
   if total < 0 { fail :negative_total }
   if total < @parts.size() { fail :fewer_units_than_parts(@parts.size()) }
   weights = @ratios.weights()

@@ -1,6 +1,6 @@
 // Rounds shares to whole numbers that add up to a total, by the largest remainder method.
 
-part at_least_one, proofs/rounding
+part at_least_one, proofs/at_least_one, proofs/rounding
 
 import sorted
 import ./fractions

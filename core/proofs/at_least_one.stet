@@ -1,0 +1,99 @@
+// Why giving in rounds takes each unit from the highest part, and only runs out when it has to.
+
+part of rounding
+
+// Whether these are different positions in a list of this size.
+spec fn are_positions(positions: [Int], size: Int) -> Bool {
+  every j, position in positions {
+    0 <= position < size and every i in 0..j { positions[i] != position }
+  }
+}
+
+// Whether `count` is the lowest number that a part may be shown as.
+spec fn is_least(count: Int, weight: Int, total: Int, whole: Int) -> Bool {
+  count >= 1
+    and is_high_enough(count, weight, total, whole)
+    and (count == 1 or not is_high_enough(count - 1, weight, total, whole))
+}
+
+// Whether a part that could still give has given as much as any other, or else is just one unit
+// behind a part whose turn came first.
+spec fn gave_in_turn(
+  counts: [Int],
+  plain: [Int],
+  least: [Int],
+  weights: [FineWeight],
+  total: Int,
+) -> Bool {
+  plain.size == counts.size and least.size == counts.size and every i, giver in counts {
+    every j, keeper in counts {
+      if giver < plain[i] and keeper > least[j] and plain[j] - keeper < plain[i] - giver {
+        plain[j] - keeper + 1 == plain[i] - giver
+          and excess(plain[j], weights, j, total) - excess(plain[i], weights, i, total)
+            <= weights.sum() / 1_000_000_000
+      }
+    }
+  }
+}
+
+proof fn turns_take_from_highest(
+  counts: [Int],
+  plain: [Int],
+  least: [Int],
+  weights: [FineWeight],
+  total: Int,
+) {
+  require gave_in_turn(counts, plain, least, weights, total), weights.size == counts.size
+  require weights.sum() > 0, follows_largest_remainders(plain, weights, total)
+  require every at, count in counts {
+    count <= max(plain[at], 1) and is_least(least[at], weights[at], total, weights.sum())
+  }
+
+  claim takes_from_highest(counts, plain, weights, total)
+
+  unit = weights.sum()
+  prove every j, keeper in counts {
+    if keeper >= 2 and is_high_enough(keeper - 1, weights[j], total, unit) { keeper > least[j] }
+  } by {
+    products_keep_order(keeper, least[j], unit)
+  }
+
+  prove every i, giver in counts {
+    every j, keeper in counts {
+      if giver < plain[i] and keeper > least[j] {
+        excess(keeper, weights, j, total) - excess(giver + 1, weights, i, total)
+          <= unit / 1_000_000_000
+      }
+    }
+  } by {
+    products_keep_order(plain[i] - giver, plain[j] - keeper, unit)
+  }
+}
+
+// If even the lowest numbers add up to too much, so do any others.
+proof fn nothing_is_lower(least: [Int], weights: [FineWeight], total: Int) {
+  require least.size == weights.size, least.sum() > total, weights.sum() > 0
+  require every at, count in least { is_least(count, weights[at], total, weights.sum()) }
+
+  claim every other: List<Int> { not shows_every_part(other, weights, total) } by {
+    if shows_every_part(other, weights, total) {
+      prove every at, count in least { count <= other[at] } by {
+        products_keep_order(other[at] + 1, count, weights.sum())
+      }
+
+      sums_keep_order(least, other)
+    }
+  }
+}
+
+proof fn products_keep_order(a: Int, b: Int, unit: Int) {
+  claim if a <= b and unit >= 0 { a * unit <= b * unit }
+}
+
+proof fn sums_keep_order(lower: [Int], higher: [Int]) {
+  require lower.size == higher.size, every at, value in lower { value <= higher[at] }
+
+  claim lower.sum() <= higher.sum()
+
+  if lower.size > 0 { sums_keep_order(lower[1..], higher[1..]) }
+}
