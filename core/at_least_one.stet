@@ -108,15 +108,7 @@ fn take_one_from_each(edit counts: [Int], givers: [Int]) {
     count == (old counts)[at] - if givers.has(at) { 1 } else { 0 }
   }
 
-  for done, giver in givers {
-    invariant counts.sum() == (old counts).sum() - done
-    invariant every at, count in counts { givers.has(at) or count == (old counts)[at] }
-    invariant every i, at in givers {
-      counts[at] == (old counts)[at] - if i < done { 1 } else { 0 }
-    }
-
-    counts[giver] -= 1
-  }
+  for giver in givers { counts[giver] -= 1 }
 }
 
 // Returns the lowest number that a part may be shown as.

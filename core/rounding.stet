@@ -105,11 +105,7 @@ fn sum_of(weights: [FineWeight]) -> i128 {
   claim result == weights.sum()
 
   var whole = i128(0)
-  for at, weight in weights {
-    invariant whole == weights[..at].sum() and whole <= at * heaviest_fine
-
-    whole += weight
-  }
+  for weight in weights { whole += weight }
 
   whole
 }

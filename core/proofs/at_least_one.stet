@@ -50,24 +50,6 @@ proof fn turns_take_from_highest(
   }
 
   claim takes_from_highest(counts, plain, weights, total)
-
-  unit = weights.sum()
-  prove every j, keeper in counts {
-    if keeper >= 2 and is_high_enough(keeper - 1, weights[j], total, unit) { keeper > least[j] }
-  } by {
-    products_keep_order(keeper, least[j], unit)
-  }
-
-  prove every i, giver in counts {
-    every j, keeper in counts {
-      if giver < plain[i] and keeper > least[j] {
-        excess(keeper, weights, j, total) - excess(giver + 1, weights, i, total)
-          <= unit / 1_000_000_000
-      }
-    }
-  } by {
-    products_keep_order(plain[i] - giver, plain[j] - keeper, unit)
-  }
 }
 
 // If even the lowest numbers add up to too much, so do any others.
@@ -77,23 +59,7 @@ proof fn nothing_is_lower(least: [Int], weights: [FineWeight], total: Int) {
 
   claim every other: List<Int> { not shows_every_part(other, weights, total) } by {
     if shows_every_part(other, weights, total) {
-      prove every at, count in least { count <= other[at] } by {
-        products_keep_order(other[at] + 1, count, weights.sum())
-      }
-
-      sums_keep_order(least, other)
+      prove every at, count in least { count <= other[at] }
     }
   }
-}
-
-proof fn products_keep_order(a: Int, b: Int, unit: Int) {
-  claim if a <= b and unit >= 0 { a * unit <= b * unit }
-}
-
-proof fn sums_keep_order(lower: [Int], higher: [Int]) {
-  require lower.size == higher.size, every at, value in lower { value <= higher[at] }
-
-  claim lower.sum() <= higher.sum()
-
-  if lower.size > 0 { sums_keep_order(lower[1..], higher[1..]) }
 }
