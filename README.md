@@ -41,6 +41,7 @@ demo/main.stet is a longer example.
 | Do so when some may be zero | `Composition.replacing_zeros(amounts, policy, sample)` |
 | Read them | `shares()`, `share(name)`, `ratio(a, b)`, `names()`, `has(name)`, `replacements()` |
 | Display them | `round(total)`, or `"{whole}"` for percentages |
+| Display them with no part as 0 | `round_at_least_one(total)` |
 | Display them under headings | `Grouping(groups)`, then `subtotals(grouping, total)` |
 | Apply or undo a change | `add(change)`, `subtract(change)`, `scale(factor)` |
 | Compare two values | `distance(other)`, `has_same_shares(other)` |
@@ -91,6 +92,40 @@ isn't the same as `Basis(["b", "a"])`.
 them, so the wrong one gives wrong shares and doesn't fail. When numbers come back from another
 tool, put them into the `values` of the coordinates that they came from, which keeps the records and
 the basis.
+
+## Small parts
+
+`round` can show a trace as 0, which readers may take to mean that there's none.
+`round_at_least_one` shows it as 1, and the numbers still add up to the total.
+
+```stet
+import local/composition { Composition }
+
+fn main() {
+  soil = Composition([("sand", 612.0), ("silt", 247.0), ("clay", 138.0), ("salt", 3.0)])
+
+  Console.print("{soil.round(100)}")
+  // [("sand", 61), ("silt", 25), ("clay", 14), ("salt", 0)]
+
+  Console.print("{soil.round_at_least_one(100)}")
+  // [("sand", 61), ("silt", 24), ("clay", 14), ("salt", 1)]
+}
+```
+
+It starts from `round`'s numbers, and gives 1 to each part that has 0. Each of those units comes from
+the part that's then furthest above its quota, which is its share of the total, among those that
+have 2 or more. In a tie the smaller part gives, and then the later, with the tolerances and limits
+under **Ties** above. The printed percentages and subtotals can still show 0.
+
+| It fails with | If |
+|-|-|
+| `:negative_total` | The total is negative |
+| `:fewer_units_than_parts` | The total is less than the number of parts |
+| `:no_units_to_spare` | A part would have to be more than one unit below its quota |
+
+**Several traces can be too many for a total.** No displayed number is more than one unit off, so
+997, 1, 1, 1 is refused for a total of 100, where 99.7 would be shown as 97. Use a total at which
+the traces show, such as 1000, or merge them into one part first.
 
 ## Groups
 
@@ -195,6 +230,12 @@ only tested. The numbers are those of the rules in NOTES.md.
     parts stay exactly the same, as do those among a split's other parts, and among its pattern's.
     If the names fit, they only fail as too extreme. That the other parts' shares stay is only
     tested.
+13. **No part as 0.** The numbers from `round_at_least_one` are all at least 1, and add up to exactly
+    the total. Each is within one unit of its quota, as in 2, except that it may be further below by
+    2 parts in 10^15 of the quota. It only fails if there are no such numbers. Only a 0 is raised,
+    and no unit would be better taken from another part that can spare one, to a billionth of a unit.
+14. **The same as plain rounding.** If `round` shows no 0, `round_at_least_one` gives exactly the
+    same answer.
 
 10 to 12 take a `Grouping` as it's stored. That it holds the groups you declared is only tested.
 
@@ -220,7 +261,8 @@ These are only tested too:
   only fail when they have to.
 - Looking up a policy's value for a zero, and using it.
 - The order of the records of several samples, and how many times each is listed.
-- How ties in rounding and in subtotals are broken.
+- How ties in either rounding and in subtotals are broken.
+- Which problem `round_at_least_one` fails with.
 - Which groupings are refused when they're declared, and the culprit that each failure names.
 - The names of merged groups, and the order of the parts and rows that a merge, a split or subtotals
   give.
