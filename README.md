@@ -183,38 +183,44 @@ part's number may differ from `round`'s, unless there are no groups.
 
 ## What's proved
 
-Ratios are stored as logarithms in fixed point, so adding and dropping don't round. These hold for
-every call that returns. They speak of the stored ratios: that those match the amounts you gave is
-only tested. The numbers are those of the rules in NOTES.md.
+The numbers below are those of the rules in NOTES.md, and each says which part of its rule is
+proved. They hold for every call that doesn't panic. Three gaps are shared:
+
+- **The proofs are about the ratios as they're stored.** Those are logarithms in fixed point, so
+  adding and dropping don't round. That they match the amounts you gave, and the floats that you
+  read back, is only tested.
+- **A quota is a part's share of the total, before rounding.** In 2, 11 and 13 it's worked out from
+  a whole-number copy of the shares. Each part's copy is proved to match `shares()` to about 15
+  digits, or to 2e-18 of the whole. That a displayed number is then near its share times the total is
+  only tested.
+- **10 to 12 take a `Grouping` as it's stored.** That it holds the groups you declared is only
+  tested.
 
 1. **Valid shares.** However a value was made, each of its n shares is above 0 and at most 1, and
-   adding them up as floats gives 1 to within n times 4e-15. This rests on two checks at run time,
-   which are listed below. `mean`, `weighted_mean`, and `interpolate` from 0 to 1, always have an
-   answer for valid weights and samples that have the same parts. No ratio in a mean is outside
-   the range that it has in the samples.
-2. **Rounding.** The numbers from `round` add up to exactly the chosen total, and none is negative.
-   The spare units go to the largest remainders, to a billionth of a unit. Each number is within one
-   unit of its quota, and within 1 - 1/n of a unit but for that billionth, so a quota of 20 is shown
-   as 20 if there are fewer than a billion parts. Quotas come from whole-number weights, which are in
-   proportion to `shares()` to about 15 digits, or to 2e-18 of the whole. The printed percentages are
-   the numbers of `round(1000)`, so they add up to 100.0.
+   they add up to 1, to within n times 4e-15. This rests on two checks at run time, which are listed
+   below. `mean`, `weighted_mean`, and `interpolate` from 0 to 1, never fail if the weights are valid
+   and the samples have the same parts. No ratio in a mean is outside its range in the samples.
+2. **Rounding.** The numbers from `round` add up to exactly the total. None is negative, or more
+   than one unit from its quota. The spare units go to the largest remainders, to a billionth of a
+   unit. With fewer than a billion parts, a whole quota such as 20 is shown exactly. The printed
+   percentages are the numbers of `round(1000)`, so they add up to 100.0.
 3. **Dropping.** Any part can be dropped unless it's the only one, and `ratio` then gives exactly the
    same answer for any two of the others.
 4. **Zeros.** `Composition(amounts)` refuses every zero. `replacing_zeros` accepts one only if the
-   policy covers it, and its `replacements()` are then one record for each zero and nothing else, in
-   the order of the parts. Every later result lists all the records of the values that it was
-   computed from, and no others, **unless SHA-256 has a collision.** Combining two values skips the
-   records that both have, and knows them by their hash. The proof shows that a call which lost a
-   record would have met two different messages with the same SHA-256, and no such pair is known.
+   policy covers it, and then lists exactly one record for each zero, in the order of the parts.
+   Every later result lists all the records of the values that it was computed from, and no others.
+   That assumes that **SHA-256 has no collision** among them, since records that two values share are
+   known by their hash. How many times a record is listed in a later result is only tested.
 5. **Undoing.** `add` multiplies ratios, and `subtract` divides them. They fail only if the names
    differ or the result is too extreme, and each undoes the other exactly.
 6. **Names.** `add`, `subtract`, `interpolate`, `distance`, both means, trends and `coordinates` look
-   each part up by its name, and refuse values whose names differ. A mean's stored logs are the
-   weighted mean of the samples', to their last bit, with weights that are first turned into whole
-   numbers in nearly the same proportions. `interpolate` is exact at 0 and at 1.
-7. **Coordinates.** `Basis` accepts exactly those contrasts that have two groups of known parts,
-   with no group empty and no part repeated, and of which any two are apart or nested as described
-   above. It has n - 1 contrasts, gives n - 1 coordinates, and refuses any other number of them.
+   each part up by its name, and refuse values whose names differ. Each ratio in a mean is the
+   geometric mean of that ratio in the samples, to the last stored bit. Any weights are first rounded
+   to whole numbers in nearly the same proportions. `interpolate` is exact at 0 and at 1.
+7. **Coordinates.** `Basis` accepts your contrasts just when each has two groups of known parts, with
+   no group empty and no part repeated, and any two are apart or nested as described above. For n
+   parts it has n - 1 contrasts, gives n - 1 coordinates, and refuses any other number of them.
+   That coordinates convert back to the same shares, and keep distances, is only tested.
 8. **Listing records.** `replacements()` on any shares always ends, and can't panic unless it runs
    out of memory or stack, or counts 2^63 samples. For a new sample it gives the records in 4 above.
 9. **Coordinates and their basis.** Coordinates that a basis made are only converted by one with the
@@ -225,19 +231,18 @@ only tested. The numbers are those of the rules in NOTES.md.
     further in, and those add up to exactly its number. The outermost rows add up to exactly the
     total. `subtotals` only fails for a negative total, or a grouping that doesn't fit the whole.
 11. **Subtotals are near their quotas.** No row is negative, or more than one unit from its quota. A
-    part's quota comes from the same weights as in 2, and a group's is the sum of its members'.
+    group's quota is the sum of its members'.
 12. **Merging and splitting.** Both keep every record, as in 4. The ratios among a merge's lone
     parts stay exactly the same, as do those among a split's other parts, and among its pattern's.
     If the names fit, they only fail as too extreme. That the other parts' shares stay is only
     tested.
 13. **No part as 0.** The numbers from `round_at_least_one` are all at least 1, and add up to exactly
-    the total. Each is within one unit of its quota, as in 2, except that it may be further below by
-    2 parts in 10^15 of the quota. It only fails if there are no such numbers. Only a 0 is raised,
-    and no unit would be better taken from another part that can spare one, to a billionth of a unit.
+    the total. Each is within one unit of its quota, with 2 parts in 10^15 allowed for the shares'
+    precision. Unlike in 2, a quota of exactly 99 may be shown as 98. The call only fails if there
+    are no such numbers. Only the zeros are raised. Their units come from the parts that are furthest
+    above their quotas, to a billionth of a unit, among those that can spare one.
 14. **The same as plain rounding.** If `round` shows no 0, `round_at_least_one` gives exactly the
     same answer.
-
-10 to 12 take a `Grouping` as it's stored. That it holds the groups you declared is only tested.
 
 ## What's only tested
 
@@ -247,8 +252,7 @@ Whatever is worked out in floats is compared with the textbook formulas, on gene
   proved.
 - Reading stored ratios back, as ratios or shares, to the same precision. The proof only puts each
   between the right two powers of two.
-- That a rounded part is near its share times the total. The proof gives the two halves of that,
-  in 2 above, and doesn't join them.
+- That a rounded part or subtotal is near its share times the total.
 - The values of scaling, of interpolation between its ends, of distances and of trends.
 - The share of a merged group, and the share that a pattern's parts have together. So the same goes
   for the other parts' shares, and for when a merge or a split is too extreme.
