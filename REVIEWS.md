@@ -87,3 +87,104 @@ All of it was run from a separate program that added the package by `stet add`.
 - Each way of rounding on 100,000 parts that were equal, rising, falling or repeating. Twelve calls
   took about half a second in all.
 - README.md's three examples, which print what it says.
+
+## 2027-01-09, a second review, at c8731e0
+
+Three more bugs: two of speed, and a small one in ties. No wrong share, lost record or panic was
+found. The code hasn't changed since the review above, so its bugs and questions are still open.
+
+### Bugs
+
+**1. Running averages can take minutes to use, even when they're wrapped as README.md advises.**
+
+Input: two running averages of 30,000 samples with zeros, each kept up by `weighted_mean` and then
+wrapped in `mean([average])`. Move 10,000 other samples from one to the other.
+
+```stet
+fn sample(name: Str, at: Int) -> Composition {
+  amounts = [("a", 1.0), ("b", 1.0 + F64(at % 97)), ("c", 0.0)]
+  Composition.replacing_zeros(amounts, :amount(0.5), sample: "{name} {at}")
+}
+
+fn running(name: Str) -> Composition {
+  var average = sample(name, 0)
+  for at in 1..30_000 { average = weighted_mean([(F64(at), average), (1.0, sample(name, at))]) }
+  mean([average])
+}
+
+fn main() {
+  (one, other) = (running("one"), running("other"))
+  for at in 0..10_000 { _ = sample("own", at).subtract(one).add(other).share("a") }
+}
+```
+
+Right answer: well under a second. README.md says of a running average, "If it has thousands and you
+use it many times, use `composition.mean([average])` in its place", and each result has just two.
+
+What it did: the shares were right, but the last loop took 229 s. Keeping 100 of its results took
+512 MB. The same loop takes 0.02 s if the averages are kept up by `interpolate`, and 0.07 s if they
+have 27,000 samples. Of the 20 sizes from 3,000 to 60,000 in steps of 3,000, nine were slow, among
+them 6,000, 12,000 and 45,000. The review above says that the advice works, but it doesn't always.
+
+**2. A bootstrap takes minutes if the samples had zeros, and seconds if they didn't.**
+
+Input: 10,000 resamples of 10,000 samples, with `sample` as above. No record is ever listed.
+
+```stet
+samples = List.filled_by(10_000, at => sample("s", at))
+var rng = random.new(1)
+for _ in 0..10_000 {
+  _ = mean(List.filled_by(10_000, _ => samples[rng.below(10_000)])).share("a")
+}
+```
+
+Right answer: seconds. With 0.5 typed in place of each zero, the same shares take 9 s, so declaring
+the zeros is all that makes it slow. README.md only promises that a mean is cheap to use, but it
+gives no warning that one is slow to make.
+
+What it did: the shares were right, but the loop took 186 s. `weighted_mean` with fresh weights is as
+slow, at 15 ms a call. A moving mean over a year of hourly samples (8,760, in windows of 720) took
+6.7 s and 655 MB, against 0.3 s and 13 MB without zeros.
+
+**3. At a total of a million or less, a trip through coordinates or a trend can reverse a tie.**
+
+Input: a rock in parts per million, with a trace of gold.
+
+```stet
+rock = Composition([("gold", 0.002), ("silica", 392843.5), ("lime", 330155.5), ("rest", 277000.998)])
+basis = Basis(rock.names())
+rows = basis.composition(basis.coordinates(rock)).round(1_000_000)
+```
+
+Right answer: 0, 392844, 330155, 277001, as `rock.round(1_000_000)` gives. Silica and lime tie, and a
+tie goes to the larger. README.md, NOTES.md and the owner's answer in the ticket let rounding error
+settle a tie only above a total of a million.
+
+What it did: it gave 0, 392843, 330156, 277001, and so did `subtotals` with no groups. Equal parts
+are affected too. After the same trip, a 100, gold 0.000001, b 100 gives 499999, 0, 500000 of
+999,999, where the earlier part should get the unit.
+
+Of 9,000 wholes that were built to tie at a million, each with a trace, 232 went wrong through
+coordinates and 15 through a trend that passes through them. None did when rounded directly. The
+lowest total at which it was seen is 499,999. The numbers still add up, and are within one unit.
+
+### What was tried
+
+All of it was run from a separate program that added the package by `stet add`. Apart from the bugs
+above, nothing was wrong.
+
+- 45,000 wholes with a tie and a trace, at totals from 100 to a million, against exact arithmetic.
+  Each was rounded directly, and after two bases, two trends, scaling and a mean.
+- 5,000 bases of up to 60 parts, with some of a random tree's contrasts in any order, and names that
+  were empty, differed only in case or accent, or held commas, newlines and NULs. The chosen contrasts
+  came first, the values matched the formula to 1e-14, an equal basis converted them back, and one
+  with two contrasts swapped refused them.
+- 12,000 random steps of means, trends, merges, splits and coordinates on earlier results. Each
+  listed exactly the records that were due, once each and in order.
+- 400 tasks that shared samples, a mean and a basis. Their answers matched a plain loop's.
+- `:share(x)` with just enough zeros to fill the whole, from 2 to a million. Each decimal x was
+  refused. 49 zeros at `1.0 / 49.0` are accepted, and leave 1e-16 for the rest, since that float is a
+  little under 1/49.
+- Both roundings on 100,000 parts in peaked, sawtooth and alternating orders, a basis of 50,000
+  pairs, 1,999 nested contrasts, and 99,999 zeros with a limit each. None took over 0.2 s. Calling
+  `share` on each of 30,000 parts took 4 s, as its comment warns.
