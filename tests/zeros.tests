@@ -168,3 +168,29 @@ test "any number of overlapping means can go into one value" {
     expect recorded_samples(mean(windows[..=at])) == days[..at + 40]
   }
 }
+
+fn day(name: Str, amounts: [(Str, F64)]) -> Composition {
+  Composition.replacing_zeros(amounts, :amount(0.5), sample: name)
+}
+
+fn recorded_parts(whole: Composition) -> List<Text> {
+  whole.replacements().map(record => record.part)
+}
+
+test "a sample is the same in another order, or with a zero of the other sign" {
+  monday = day("Monday", [("sleep", 8.0), ("care", 0.0), ("work", 16.0)])
+  reordered = day("Monday", [("work", 16.0), ("care", 0.0), ("sleep", 8.0)])
+  negative = day("Monday", [("sleep", 8.0), ("care", -0.0), ("work", 16.0)])
+  another = day("Monday", [("sleep", 16.0), ("care", 0.0), ("work", 8.0)])
+  expect recorded_parts(mean([monday, reordered])) == ["care"]
+  expect recorded_parts(mean([monday, negative])) == ["care"]
+  expect recorded_parts(mean([monday, another])) == ["care", "care"]
+}
+
+test "a sample with its zeros in two orders is listed in one of them" {
+  tuesday = day("Tuesday", [("sleep", 8.0), ("care", 0.0), ("play", 0.0)])
+  reordered = day("Tuesday", [("play", 0.0), ("care", 0.0), ("sleep", 8.0)])
+  expect recorded_parts(tuesday) == ["care", "play"]
+  expect recorded_parts(reordered) == ["play", "care"]
+  expect recorded_parts(mean([tuesday, reordered])).sorted() == ["care", "play"]
+}
