@@ -1,4 +1,5 @@
 import composition { Composition, Replacement, ZeroPolicy, mean }
+import random
 import ./helpers {
   Sample, is_close, is_valid, matches, named, names, of, recorded_samples, with_a_zero,
 }
@@ -193,4 +194,54 @@ test "a sample with its zeros in two orders is listed in one of them" {
   expect recorded_parts(tuesday) == ["care", "play"]
   expect recorded_parts(reordered) == ["play", "care"]
   expect recorded_parts(mean([tuesday, reordered])).sorted() == ["care", "play"]
+}
+
+type Level = Int where 0 <= it <= 2
+
+// There are few enough of these that two are often the same, or differ in just one way.
+data Survey { is_monday: Bool, levels: [Level; 3], is_share: Bool }
+
+fn Survey.name(self) -> Str {
+  if @is_monday { "Monday" } else { "Tuesday" }
+}
+
+// Writes the sample down in any of the ways that mean the same.
+fn Survey.whole(self, edit rng: random.Rng) -> Composition {
+  var amounts = named(@levels.map(level => F64(level)) + [1.0])
+  for edit entry in amounts {
+    if entry.1 == 0.0 and rng.below(2) == 0 { entry.1 = -0.0 }
+  }
+
+  rng.shuffle(edit amounts)
+  policy: ZeroPolicy = if @is_share {
+    :share(0.125)
+  } else if rng.below(2) == 0 {
+    :amount(0.125)
+  } else {
+    :amount_by_part(Map.of(names, name => (name, 0.125)))
+  }
+
+  Composition.replacing_zeros(amounts, policy, sample: @name())
+}
+
+test "each different sample is listed once, however it was written down" (
+  surveys: List<Survey>,
+  seed: u8,
+) {
+  var due = List<(Text, Text, Bool)>()
+  for survey in Set.of(surveys) {
+    for at, level in survey.levels {
+      if level == 0 { due.push((survey.name(), names[at], survey.is_share)) }
+    }
+  }
+
+  var rng = random.new(seed), wholes = List.filled(1, of([1.0, 1.0, 1.0, 1.0]))
+  for survey in surveys + surveys { wholes.push(survey.whole(edit rng)) }
+
+  var running = wholes[0]
+  for whole in wholes { running = running.interpolate(whole, 0.5) }
+
+  listed = each(running, mean(wholes), mean(wholes.chunks(3).map(few => mean(few)))).replacements()
+  expect listed.map(record => (record.sample, record.part, record.unit is :share)).sorted()
+    == due.sorted()
 }
