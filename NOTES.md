@@ -28,6 +28,8 @@
     rounding.
 13. No answer from `round_at_least_one` shows a part as 0.
 14. Where plain rounding shows no 0, `round_at_least_one` gives exactly the same numbers.
+15. A result lists the records of every sample that went into it, and no others, each once, whatever
+    order I gave its parts in.
 
 ## Other rules
 - Rounding gives the spare units to the largest remainders. Remainders within half a billionth of a
@@ -57,6 +59,8 @@
 - Records are listed in order of their samples' names. A sample that's used several times is listed
   once.
 - Two samples count as one if their names, amounts and replacements are all the same, and only then.
+  The order of their parts and the sign of a zero don't count, and the one that's listed may have
+  its records in either's order.
 - `Coordinates(values)` starts with no records, and belongs to no basis.
 - Converting coordinates reports a wrong number of values first, then another basis, and then values
   that aren't finite or are too extreme.

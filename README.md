@@ -70,7 +70,8 @@ Above a total of a million, it can make one remainder the larger, and then there
 
 Each replacement is recorded with its `sample`, `part`, `unit` and `value`. The records follow the
 sample into every mean, forecast and set of coordinates that's computed from it. Give each sample a
-name of its own, since two with the same name, amounts and replacements count as one.
+name of its own, since two with the same name, amounts and replacements count as one, in whatever
+order their parts were given.
 
 A mean or a trend is cheap to use however many records it has, for up to 64 large ones in one
 result. A value that you build up one sample at a time, such as a running average, isn't: combining

@@ -87,6 +87,7 @@ pub fn History.empty() -> History {
 }
 
 // The amounts only go into the fingerprint, so that two samples with one name aren't taken for one.
+// It's the same for any order of the parts, and either sign of a zero.
 pub fn History.of_sample(amounts: [(Str, F64)], take records: List<Replacement>) -> History {
   proved require every record in records { record.sample == records[0].sample }
 
@@ -94,9 +95,10 @@ pub fn History.of_sample(amounts: [(Str, F64)], take records: List<Replacement>)
   claim identical(result.records(), old records)
 
   if records.is_empty() { return History.empty() }
+  ordered = by_part(records)
   var message = List<u8>()
-  for at, record in records {
-    invariant message + spelled(records[at..]) == spelled(records)
+  for at, record in ordered {
+    invariant message + spelled(ordered[at..]) == spelled(ordered)
 
     message.push('r')
     add_text(edit message, record.sample)
@@ -106,11 +108,11 @@ pub fn History.of_sample(amounts: [(Str, F64)], take records: List<Replacement>)
   }
 
   message.push('.')
-  for (part, amount) in amounts {
-    invariant spelled(records).is_prefix_of(message)
+  for (part, amount) in amounts.sorted_by(((name, _)) => name) {
+    invariant spelled(ordered).is_prefix_of(message)
 
     add_text(edit message, part)
-    message.extend(amount.bits().le_bytes())
+    message.extend(amount.abs().bits().le_bytes())
   }
 
   spec due = records
@@ -120,6 +122,12 @@ pub fn History.of_sample(amounts: [(Str, F64)], take records: List<Replacement>)
     due: proof_only(due),
     collision: proof_only(none),
   }
+}
+
+fn by_part(records: [Replacement]) -> List<Replacement> {
+  claim have_same_records(result, records)
+
+  records.sorted_by(record => record.part[..])
 }
 
 fn add_text(edit message: List<u8>, text: Str) {

@@ -16,7 +16,7 @@ spec fn listed_in(tries: [Trie]) -> [Replacement] { tries.flat_map(trie => trie.
 // Whether this is the message that's hashed for a node's fingerprint.
 spec fn describes(message: [u8], content: Content) -> Bool {
   match content {
-    :sample(records) => spelled(records).is_prefix_of(message)
+    :sample(records) => spelled(by_part(records)).is_prefix_of(message)
     :fork(low, high) => message == ['f'] + spelled_half(low) + spelled_half(high)
   }
 }
@@ -56,12 +56,12 @@ proof fn fingerprints_tell_records_apart(a: Trie, b: Trie) {
   claim if collision_between(a, b) is some(found) {
     found.is_real()
   } else {
-    identical(a.listed(), b.listed())
+    have_same_records(a.listed(), b.listed())
   }
 
   if a.root is some(one) and b.root is some(other) and one.message == other.message {
     if one.content is :sample(mine) and other.content is :sample(theirs) {
-      records_read_back(mine, theirs, one.message)
+      records_read_back(by_part(mine), by_part(theirs), one.message)
     }
 
     if one.content is :fork(a_low, a_high) and other.content is :fork(b_low, b_high) {
