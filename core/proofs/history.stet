@@ -1,28 +1,33 @@
-// Why two tries with the same fingerprint hold the same records, unless SHA-256 has a collision,
-// and why a merge never runs out of bits to divide them by.
+// Why two nodes with the same fingerprint hold the same records, unless SHA-256 has a collision.
 
 part of history
 
-spec fn Trie.listed(self) -> [Replacement] {
-  node = @root else return []
-  match node.content {
+spec fn Node.listed(self) -> [Replacement] {
+  match @content {
     :sample(records) => records
-    :fork(low, high) => low.listed() + high.listed()
+    :group(_, members) => listed_in(members)
   }
 }
 
-spec fn listed_in(tries: [Trie]) -> [Replacement] { tries.flat_map(trie => trie.listed()) }
+spec fn listed_in(nodes: [Frozen<Node>]) -> [Replacement] { nodes.flat_map(node => node.listed()) }
+
+spec fn listed_by(node: Frozen<Node>?) -> [Replacement] {
+  if node is some(present) { present.listed() } else { [] }
+}
 
 // Whether this is the message that's hashed for a node's fingerprint.
 spec fn describes(message: [u8], content: Content) -> Bool {
   match content {
     :sample(records) => spelled(by_part(records)).is_prefix_of(message)
-    :fork(low, high) => message == ['f'] + spelled_half(low) + spelled_half(high)
+    :group(kind, members) => message == ['g', u8(Int(kind))] + spelled_members(members)
   }
 }
 
-spec fn spelled_half(half: Trie) -> [u8] {
-  if half.root is some(node) { ['1'] + node.fingerprint[..] } else { ['0'] }
+spec fn spelled_members(members: [Frozen<Node>]) -> [u8] {
+  claim result.size == 32 * members.size
+
+  last = members.last() else return []
+  spelled_members(members[..members.size - 1]) + last.fingerprint[..]
 }
 
 spec fn spelled(records: [Replacement]) -> [u8] {
@@ -41,32 +46,35 @@ spec fn spelled_record(record: Replacement) -> [u8] {
 
 spec fn spelled_text(text: Str) -> [u8] { u64(text.size).le_bytes()[..] + text.bytes }
 
-// Walks down two tries that have the same fingerprint, to the first nodes whose messages differ.
-spec fn collision_between(a: Trie, b: Trie) -> Collision? {
-  (one, other) = (try a.root, try b.root)
+// Walks down two nodes that have the same fingerprint, to the first ones whose messages differ.
+spec fn collision_between(one: Node, other: Node) -> Collision? {
   if one.message != other.message { return Collision { one: one.message, other: other.message } }
-  :fork(a_low, a_high) = one.content else return none
-  :fork(b_low, b_high) = other.content else return none
-  collision_between(a_low, b_low) else collision_between(a_high, b_high)
+  :group(_, mine) = one.content else return none
+  :group(_, theirs) = other.content else return none
+  collision_in_pairs(mine, theirs)
 }
 
-proof fn fingerprints_tell_records_apart(a: Trie, b: Trie) {
-  require spelled_half(a) == spelled_half(b)
+spec fn collision_in_pairs(a: [Frozen<Node>], b: [Frozen<Node>]) -> Collision? {
+  (one, other) = (try a.last(), try b.last())
+  collision_in_pairs(a[..a.size - 1], b[..b.size - 1]) else collision_between(one, other)
+}
 
-  claim if collision_between(a, b) is some(found) {
-    found.is_real()
-  } else {
-    have_same_records(a.listed(), b.listed())
-  }
+// The first collision between neighbors that have the same fingerprint.
+spec fn collision_among(nodes: [Frozen<Node>]) -> Collision? {
+  earlier = nodes[..max(nodes.size - 1, 0)]
+  (one, other) = (try earlier.last(), try nodes.last())
+  collision_among(earlier)
+    else if one.fingerprint == other.fingerprint { collision_between(one, other) } else { none }
+}
 
-  if a.root is some(one) and b.root is some(other) and one.message == other.message {
+proof fn fingerprints_tell_records_apart(one: Node, other: Node) {
+  require one.fingerprint == other.fingerprint
+
+  claim agree(one.listed(), other.listed(), collision_between(one, other))
+
+  if one.message == other.message {
     if one.content is :sample(mine) and other.content is :sample(theirs) {
       records_read_back(by_part(mine), by_part(theirs), one.message)
-    }
-
-    if one.content is :fork(a_low, a_high) and other.content is :fork(b_low, b_high) {
-      fingerprints_tell_records_apart(a_low, b_low)
-      fingerprints_tell_records_apart(a_high, b_high)
     }
   }
 }
@@ -80,18 +88,6 @@ spec fn collision_in(histories: [History]) -> Collision? {
 
   last = histories.last() else return none
   collision_in(histories[..histories.size - 1]) else last.collision
-}
-
-proof fn histories_hold_what_is_due(histories: [History]) {
-  claim if collision_in(histories) is none {
-    have_same_records(
-      listed_in(histories.map(history => history.loose))
-        + listed_in(histories.flat_map(history => history.bundles)),
-      histories.flat_map(history => history.due),
-    )
-  }
-
-  if histories.size > 0 { histories_hold_what_is_due(histories[..histories.size - 1]) }
 }
 
 proof fn records_read_back(a: [Replacement], b: [Replacement], message: [u8]) {
@@ -118,36 +114,4 @@ proof fn text_reads_back(a: Str, b: Str, message: [u8]) {
   require spelled_text(a).is_prefix_of(message), spelled_text(b).is_prefix_of(message)
 
   claim a == b
-}
-
-spec fn bit_of(fingerprint: [u8; 32], at: Int) -> Bool {
-  0 <= at < 256 and ((fingerprint[at / 8] >> (at % 8)) & 1) == 1
-}
-
-spec fn follows(fingerprint: [u8; 32], path: [Bool]) -> Bool {
-  every at, is_high in path { bit_of(fingerprint, at) == is_high }
-}
-
-// Whether each sample is where its fingerprint's bits lead, given the turns that lead to this trie.
-spec fn Trie.belongs_at(self, path: [Bool]) -> Bool {
-  node = @root else return true
-  match node.content {
-    :sample(_) => follows(node.fingerprint, path)
-    :fork(low, high) =>
-      path.size < 256 and low.belongs_at(path + [false]) and high.belongs_at(path + [true])
-  }
-}
-
-spec fn all_belong_at_top(tries: [Trie]) -> Bool {
-  every trie in tries { trie.belongs_at([]) }
-}
-
-proof fn different_fingerprints_part_ways(a: [u8; 32], b: [u8; 32], path: [Bool]) {
-  claim if a != b and follows(a, path) and follows(b, path) { path.size < 256 }
-
-  if path.size >= 256 and follows(a, path) and follows(b, path) {
-    prove every at in 0..32 { a[at] == b[at] } by {
-      prove every bit in 0..8 { bit_of(a, 8 * at + bit) == bit_of(b, 8 * at + bit) }
-    }
-  }
 }
