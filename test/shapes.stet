@@ -1,0 +1,91 @@
+// Builds means and trends in many shapes, and times each way of using them. A call's time should
+// follow how many values it's handed, and not their records or how they were made.
+
+import composition { Composition, Trend, mean, weighted_mean }
+import random
+import runtime
+
+// A use takes a few microseconds, and one that merged these values' records would take thousands.
+const most_micros = 200
+const most_micros_for_each_value = 20
+
+type Use = move_between | go_between | average_both | fit_to_both
+
+fn Use.apply(self, own: Composition, one: Composition, other: Composition) -> Composition {
+  match self {
+    :move_between => own.subtract(one).add(other)
+    :go_between => one.interpolate(other, 0.5).add(own)
+    :average_both => weighted_mean([(8.0, own), (1.0, one), (1.0, other)])
+    :fit_to_both => Trend.fit([(0.0, one), (1.0, other), (2.0, own)]).at(1.0)
+  }
+}
+
+fn sample(name: Str, at: Int) -> Composition {
+  amounts = [("a", 1.0), ("b", 1.0 + F64(at % 97)), ("c", 0.0)]
+  Composition.replacing_zeros(amounts, :amount(0.5), sample: "{name} {at}")
+}
+
+fn mean_of_set(name: Str, size: Size) -> Composition {
+  mean(List.filled_by(size, at => sample(name, at)))
+}
+
+fn cpu_micros() -> Int {
+  runtime.read(:cpu_micros) else panic("a native program counts its time")
+}
+
+// A call that's slow is tried again, since the machine may just have been busy.
+fn check_time(what: Str, value_count: Int, call: fn() -> Composition fails composition.Problem) {
+  var took = 0
+  for _ in 0..20 {
+    start = cpu_micros()
+    if not call().has("a") { panic("a result has its samples' parts") }
+    took = cpu_micros() - start
+    if took <= most_micros + most_micros_for_each_value * value_count { return }
+  }
+
+  Console.print("{what} took {took} microseconds")
+  panic("a call was slow")
+}
+
+fn check_uses(what: Str, one: Composition, other: Composition) {
+  own = sample("own", 0)
+  for use in Use.all {
+    check_time("{use.name}, on {what},", 3, () => use.apply(own, one, other))
+  }
+}
+
+// Each is made from some of the earlier ones, so they overlap and nest in all sorts of ways.
+fn drawn_summaries() {
+  var rng = random.new(1), pool = List.filled_by(200, at => mean_of_set("set {at}", 1 + at * 5))
+  for step in 0..300 {
+    drawn = List.filled_by(2 + rng.below(1 << rng.below(9)), at => {
+      (F64(at + 1), pool[rng.below(pool.size)])
+    })
+
+    what = "drawn summary {step}"
+    check_time(what, drawn.size, () => weighted_mean(drawn))
+    summary = if step % 2 == 0 { weighted_mean(drawn) } else { Trend.fit(drawn).at(1.5) }
+    check_uses(what, summary, pool[rng.below(pool.size)])
+    pool.push(summary)
+  }
+}
+
+fn running_averages(
+  what: Str,
+  count: Size,
+  next: fn(Str, Int) -> Composition fails composition.Problem,
+) {
+  var one = next("one", 0), other = next("other", 0)
+  for at in 1..count {
+    one = weighted_mean([(F64(at), one), (1.0, next("one", at))])
+    other = weighted_mean([(F64(at), other), (1.0, next("other", at))])
+    check_uses("running averages of {at + 1} {what}", one, other)
+    check_uses("means of running averages of {at + 1} {what}", mean([copy one]), mean([copy other]))
+  }
+}
+
+fn main() {
+  drawn_summaries()
+  running_averages("samples", 30_000, (name, at) => sample(name, at))
+  running_averages("means", 1000, (name, at) => mean_of_set("{name} {at}", 200))
+}
