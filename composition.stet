@@ -201,7 +201,7 @@ pub Composition is Shown {
 // The zeros that were replaced in this value, and in all those that it was computed from, in order
 // of their samples' names. A sample that was used several times is listed once.
 pub fn Composition.replacements(self) -> List<Replacement> {
-  claim never panics except ["deep recursion", history.group_node]
+  claim never panics
   claim terminates
   claim @has_met_collision() or have_same_records(result, @records_due())
 

@@ -8,12 +8,17 @@
 // spend on every call when, say, each sample is moved from one group's mean to another's. So a
 // mean's trie is kept whole, as a bundle beside the others, until the records are listed.
 //
+// A loop could then pile up bundles of the same samples without end, so now and then a call has to
+// tidy them. Its operands can't remember that, so the call is slow however often it's repeated.
+// That's why no number of bundles or records sets it off, but only a long chain of wasteful calls.
+//
 // No proof can show that SHA-256 never gives two messages the same fingerprint. What's proved is
 // that a record can't be lost in any other way, since a merge that lost one could name the two.
 
-part nodes, tries, proofs/history
+part nodes, tries, bundles, proofs/history
 
 import sha256 { sha256_of }
+import ./census { Census }
 
 pub type Unit = amount | share
 
@@ -26,23 +31,32 @@ pub Replacement is Shown {
   }
 }
 
-// Past this, the bundles are merged into one, so that a long loop can't pile them up.
+// A call takes time for each bundle of its values, so past this many, they're nested as one.
 const most_bundles = 64
 
-// A mean of more values than this keeps no more bundles than this. That leaves room to combine it
-// with another, which would otherwise merge them all on each call.
+// A mean of more values than this keeps no more bundles than this, which leaves room for others.
 const most_in_large_mean = 24
+
+// How many wasteful calls in a row are allowed before one tidies up. A mean allows fewer, so that
+// it leaves some for the calls that use it, and the mean of one value leaves the most. README.md
+// relies on these. None is less than `most_bundles`, or a loop over that many would keep tidying.
+const patience = 128
+const patience_of_mean = 120
+const patience_of_lone_mean = 64
 
 // A sample may be in several of the tries.
 pub type History {
+  // The trie that new samples are merged into.
   loose: Frozen<Node>?,
-  bundles: List<Frozen<Node>>,
+  bundle: Frozen<Node>?,
+  // The longest chain of calls, up to this one, that each added to a bundle and left it wasteful.
+  wasteful_calls: Int,
   // The records of every sample that went into this history, with repeats.
   pub readonly due: ProofOnly<List<Replacement>>,
   // The first collision that a merge has run into. None has ever been found, by anyone.
   pub readonly collision: ProofOnly<Collision?>,
 }
-  claim agree(listed_by(@loose) + listed_in(@bundles), @due, @collision)
+  claim agree(listed_by(@loose) + listed_by(@bundle), @due, @collision)
 
 pub spec data Collision { one: List<u8>, other: List<u8> }
 
@@ -69,7 +83,13 @@ spec fn agree(a: [Replacement], b: [Replacement], met: Collision?) -> Bool {
 pub fn History.empty() -> History {
   claim result.due.is_empty() and result.collision is none and result.records().is_empty()
 
-  History { loose: none, bundles: [], due: proof_only([]), collision: proof_only(none) }
+  History {
+    loose: none,
+    bundle: none,
+    wasteful_calls: 0,
+    due: proof_only([]),
+    collision: proof_only(none),
+  }
 }
 
 pub fn History.of_sample(amounts: [(Str, F64)], take records: List<Replacement>) -> History {
@@ -82,7 +102,8 @@ pub fn History.of_sample(amounts: [(Str, F64)], take records: List<Replacement>)
   spec due = records
   History {
     loose: sample_node(amounts, records),
-    bundles: [],
+    bundle: none,
+    wasteful_calls: 0,
     due: proof_only(due),
     collision: proof_only(none),
   }
@@ -92,15 +113,16 @@ pub fn History.merged(self, other: History) -> History {
   claim identical(result.due, @due + other.due)
   claim if result.collision is none { @collision is none and other.collision is none }
 
-  (loose, found_in_loose) = merged_loose(@loose, other.loose)
-  (bundles, found_in_bundles) = gathered(copy @bundles + other.bundles, most_bundles)
+  (loose, met_in_loose) = merged_loose(@loose, other.loose)
+  bundles = present(@bundle, other.bundle)
+  calls = max(@wasteful_calls, other.wasteful_calls)
+  (bundle, wasteful_calls, met_in_bundles) = bundled(bundles, most_bundles, calls, patience)
   History {
     loose,
-    bundles,
+    bundle,
+    wasteful_calls,
     due: proof_only(@due + other.due),
-    collision: proof_only(
-      @collision else other.collision else found_in_loose else found_in_bundles
-    ),
+    collision: proof_only(@collision else other.collision else met_in_loose else met_in_bundles),
   }
 }
 
@@ -116,27 +138,30 @@ fn merged_loose(one: Frozen<Node>?, other: Frozen<Node>?) -> (Frozen<Node>?, Met
 pub fn History.of_mean(histories: [History]) -> History {
   claim identical(result.due, histories.flat_map(history => history.due))
 
-  var samples = List<Frozen<Node>>(), tries = List<Frozen<Node>>()
+  var samples = List<Frozen<Node>>(), bundles = List<Frozen<Node>>(), calls = 0
   for history in histories {
-    tries.extend(history.bundles)
+    calls = max(calls, history.wasteful_calls)
+    if history.bundle is some(bundle) { bundles.push(bundle) }
     trie = history.loose else continue
-    if trie.sample_count > most_in_bucket {
-      tries.push(trie)
+    if trie.census.with_repeats > most_in_bucket {
+      bundles.push(trie)
     } else {
       add_opened(edit samples, trie, :bucket)
     }
   }
 
-  (pool, found_in_loose) = distinct(samples)
-  if pool.size > most_in_bucket { tries.push(trie_of(pool, 0)) }
+  (pool, met_in_loose) = distinct(samples)
+  if pool.size > most_in_bucket { bundles.push(trie_of(pool, 0)) }
   loose = if 1 <= pool.size <= most_in_bucket { some(trie_of(pool, 0)) } else { none }
   most = if histories.size > most_in_large_mean { most_in_large_mean } else { most_bundles }
-  (bundles, found_in_bundles) = gathered(tries, most)
+  allowed = if histories.size == 1 { patience_of_lone_mean } else { patience_of_mean }
+  (bundle, wasteful_calls, met_in_bundles) = bundled(bundles, most, calls, allowed)
   History {
     loose,
-    bundles,
+    bundle,
+    wasteful_calls,
     due: proof_only(histories.flat_map(history => history.due)),
-    collision: proof_only(collision_in(histories) else found_in_loose else found_in_bundles),
+    collision: proof_only(collision_in(histories) else met_in_loose else met_in_bundles),
   }
 }
 
@@ -144,37 +169,31 @@ pub fn History.of_mean(histories: [History]) -> History {
 pub spec fn History.first_collision(self) -> Collision? {
   claim if result is some(found) { found.is_real() }
 
-  @collision else @as_one_trie().1
+  @collision else @samples().1
 }
 
 // Returns the records in order of their samples' names, and then as the parts were given.
 pub fn History.records(self) -> List<Replacement> {
-  // A trie is at most 256 deep, and the count would only overflow at 2^63 samples.
-  claim never panics except ["deep recursion", group_node]
+  claim never panics
   claim terminates
   claim if @first_collision() is none { have_same_records(result, @due) }
 
   var records = List<Replacement>()
-  if @as_one_trie().0 is some(trie) { trie.add_records_to(edit records) }
+  for sample in @samples().0 {
+    if sample.content is :sample(own) { records.extend(own) }
+  }
+
   records.sort_by(record => record.sample[..])
   records
 }
 
-fn History.as_one_trie(self) -> (Frozen<Node>?, Met) {
-  claim agree(listed_by(result.0), listed_by(@loose) + listed_in(@bundles), result.1)
-
-  if @bundles.is_empty() { return (@loose, proof_only(none)) }
-  (bundled, found_in_bundles) = union_of_all(@bundles)
-  (all, found) = merged_loose(@loose, bundled)
-  (all, proof_only(found_in_bundles else found))
+fn History.samples(self) -> (List<Frozen<Node>>, Met) {
+  pieces_of(present(@loose, @bundle), Int.max_value())
 }
 
-// Returns each bundle once, or all of them as one if there are more than `most`.
-fn gathered(take bundles: List<Frozen<Node>>, most: Size) -> (List<Frozen<Node>>, Met) {
-  claim agree(listed_in(result.0), listed_in(old bundles), result.1)
-
-  (different, collision) = distinct(bundles)
-  if different.size <= most { return (different, collision) }
-  (all, found) = union_of_all(different)
-  ([all], proof_only(collision else found))
+fn present(one: Frozen<Node>?, other: Frozen<Node>?) -> List<Frozen<Node>> {
+  var nodes = List<Frozen<Node>>()
+  if one is some(node) { nodes.push(node) }
+  if other is some(node) { nodes.push(node) }
+  nodes
 }

@@ -2,19 +2,14 @@
 
 part of history
 
-type Node {
-  fingerprint: [u8; 32],
-  sample_count: Int,
-  content: Content,
-  message: ProofOnly<List<u8>>,
-}
+type Node { fingerprint: [u8; 32], census: Census, content: Content, message: ProofOnly<List<u8>> }
   claim @message.size <= 1 << 48
   claim @fingerprint == sha256_of(@message) and describes(@message, @content)
 
 type Content = sample(List<Replacement>) | group(Kind, List<Frozen<Node>>)
 
-// A bucket's members are samples, and a fork's are the two halves of a trie.
-type Kind = bucket | fork
+// A bucket's members are samples, a fork's are the two halves of a trie, and a nest's are bundles.
+type Kind = bucket | fork | nest
 
 // The amounts only go into the fingerprint, so that two samples with one name aren't taken for one.
 // It's the same for any order of the parts, and either sign of a zero.
@@ -41,9 +36,10 @@ fn sample_node(amounts: [(Str, F64)], take records: List<Replacement>) -> Frozen
     message.extend(amount.abs().bits().le_bytes())
   }
 
+  fingerprint = sha256.sha256(message)
   Frozen.of(Node {
-    fingerprint: sha256.sha256(message),
-    sample_count: 1,
+    fingerprint,
+    census: Census.of_sample(fingerprint),
     content: :sample(records),
     message: proof_only(message),
   })
@@ -65,15 +61,18 @@ fn add_text(edit message: List<u8>, text: Str) {
 fn group_node(kind: Kind, members: [Frozen<Node>]) -> Frozen<Node> {
   claim identical(result.listed(), listed_in(members))
 
-  var message = List<u8>()
+  var message = List<u8>(), census = Census.empty()
   message.reserve(2 + 32 * members.size)
   message.push('g')
   message.push(u8(Int(kind)))
-  for member in members { message.extend(member.fingerprint) }
+  for member in members {
+    message.extend(member.fingerprint)
+    census.add(member.census)
+  }
 
   Frozen.of(Node {
     fingerprint: sha256.sha256(message),
-    sample_count: members.sum(member => member.sample_count),
+    census,
     content: :group(kind, members),
     message: proof_only(message),
   })
@@ -104,16 +103,5 @@ fn add_opened(edit nodes: List<Frozen<Node>>, node: Frozen<Node>, kind: Kind) {
     nodes.extend(members)
   } else {
     nodes.push(node)
-  }
-}
-
-fn Node.add_records_to(self, edit records: List<Replacement>) {
-  claim identical(records, old records + @listed())
-
-  match @content {
-    :sample(own) => records.extend(own)
-    :group(_, members) => {
-      for member in members { member.add_records_to(edit records) }
-    }
   }
 }

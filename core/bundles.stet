@@ -1,0 +1,97 @@
+// A bundle is a trie that's kept whole, or a nest of other bundles. Putting bundles together takes
+// no time for their samples, which may be in several of them until they're listed.
+
+part of history
+
+// Returns one bundle for them all, and its `wasteful_calls`, given the most that any of them had.
+fn bundled(
+  bundles: [Frozen<Node>],
+  most: Size,
+  calls_before: Int,
+  calls_allowed: Int,
+) -> (Frozen<Node>?, Int, Met) {
+  claim agree(listed_by(result.0), listed_in(bundles), result.2)
+
+  (nest, met) = nested(bundles, most)
+  bundle = nest else return (none, 0, met)
+  if not bundle.census.is_wasteful() { return (bundle, 0, met) }
+  has_grown = bundles.all(given => given.fingerprint != bundle.fingerprint)
+  calls = calls_before + Int(has_grown)
+  if calls <= calls_allowed { return (bundle, calls, met) }
+  (tidy, met_tidying) = tidied(bundle)
+  (tidy, 0, proof_only(met else met_tidying))
+}
+
+// A nest's members are taken out and listed once, so a loop that
+// keeps using the same few bundles doesn't grow. More than `most` go into an inner nest, which
+// later calls leave closed.
+fn nested(take bundles: List<Frozen<Node>>, most: Size) -> (Frozen<Node>?, Met) {
+  claim agree(listed_by(result.0), listed_in(old bundles), result.1)
+
+  (different, met_outside) = distinct(bundles)
+  if different.size <= 1 { return (different.first(), met_outside) }
+  var opened = List<Frozen<Node>>()
+  for bundle in different { add_opened(edit opened, bundle, :nest) }
+
+  (members, met_inside) = distinct(opened)
+  nest = group_node(:nest, members)
+  (
+    if members.size <= most { nest } else { group_node(:nest, [nest]) },
+    proof_only(met_outside else met_inside),
+  )
+}
+
+// Tries up to this size are quicker to take apart and pool than to merge.
+const largest_pooled = 500
+
+// Returns the same samples with few repeats. This can take time for each of them.
+fn tidied(bundle: Frozen<Node>) -> (Frozen<Node>, Met) {
+  claim agree(result.0.listed(), bundle.listed(), result.1)
+
+  (pieces, met_inside) = pieces_of([bundle], largest_pooled)
+  var tries = pieces.filter(piece => piece.content is not :sample(_))
+  tries.push(trie_of(pieces.filter(piece => piece.content is :sample(_)), 0))
+  nest = group_node(:nest, tries)
+  if not nest.census.is_wasteful() { return (group_node(:nest, [nest]), met_inside) }
+
+  // A trie that a loop keeps adding to is then beside the versions that are most like it.
+  tries.sort_by_int(trie => trie.census.with_repeats)
+  (all, met) = union_of_all(tries)
+  (all, proof_only(met_inside else met))
+}
+
+// Opens every nest, and every trie of up to `largest` samples. Returns each sample or larger trie
+// that this finds once, in order of their keys.
+fn pieces_of(roots: [Frozen<Node>], largest: Int) -> (List<Frozen<Node>>, Met) {
+  claim agree(listed_in(result.0), listed_in(roots), result.1)
+
+  // This doesn't recurse, since nests can be as deep as a loop is long.
+  var seen = Seen { nodes: [], positions: Map(), met: proof_only(none) }, at = 0
+  seen.add(roots)
+  while at < seen.nodes.size {
+    node = copy seen.nodes[at]
+    if node.opens(largest) and node.content is :group(_, members) { seen.add(members) }
+    at += 1
+  }
+
+  var pieces = seen.nodes.filter(node => not node.opens(largest))
+  pieces.sort_by_int(node => node.key())
+  (pieces, seen.met)
+}
+
+fn Node.opens(self, largest: Int) -> Bool {
+  @content is :group(kind, _) and (kind is :nest or @census.with_repeats <= largest)
+}
+
+type Seen { nodes: List<Frozen<Node>>, positions: Map<[u8; 32], Size>, met: Met }
+
+fn Seen.add(edit self, nodes: [Frozen<Node>]) {
+  for node in nodes {
+    if @positions.get(node.fingerprint) is some(position) {
+      @met = proof_only(@met else collision_between(@nodes[position], node))
+    } else {
+      @positions[node.fingerprint] = @nodes.size
+      @nodes.push(node)
+    }
+  }
+}
