@@ -52,20 +52,44 @@ fn samples_in(bucket: Frozen<Node>) -> List<Frozen<Node>> {
   samples
 }
 
+// Returns the same trie if it has all of the samples, which a loop over them does most of the time.
 // allow(deep-input): the depth is at most a key's 63 bits.
 fn with_samples(trie: Frozen<Node>, samples: [Frozen<Node>], depth: Int) -> (Frozen<Node>, Met) {
   claim agree(result.0.listed(), trie.listed() + listed_in(samples), result.1)
 
   if samples.is_empty() { return (trie, proof_only(none)) }
-  :group(:fork, [old_low, old_high]) = trie.content else {
-    (all, met) = distinct(samples_in(trie) + samples)
-    return (trie_of(all, depth), met)
-  }
-
+  :group(:fork, [old_low, old_high]) =
+    trie.content else return bucket_with_samples(trie, samples, depth)
   (new_low, new_high) = halves(samples, depth)
   (low, met_low) = with_samples(old_low, new_low, depth + 1)
   (high, met_high) = with_samples(old_high, new_high, depth + 1)
+  if low.fingerprint == old_low.fingerprint and high.fingerprint == old_high.fingerprint {
+    spec met = collision_between(low, old_low) else collision_between(high, old_high)
+    return (trie, proof_only(met_low else met_high else met))
+  }
+
   (group_node(:fork, [low, high]), proof_only(met_low else met_high))
+}
+
+fn bucket_with_samples(
+  bucket: Frozen<Node>,
+  samples: [Frozen<Node>],
+  depth: Int,
+) -> (Frozen<Node>, Met) {
+  claim agree(result.0.listed(), bucket.listed() + listed_in(samples), result.1)
+
+  var all = samples_in(bucket), has_grown = false, met: Met = proof_only(none)
+  for sample in samples {
+    at = all.partition_point(known => known.key() < sample.key())
+    if at < all.size and all[at].fingerprint == sample.fingerprint {
+      met = proof_only(met else collision_between(all[at], sample))
+    } else {
+      all.insert(at, sample)
+      has_grown = true
+    }
+  }
+
+  (if has_grown { trie_of(all, depth) } else { bucket }, met)
 }
 
 // Merges neighbors first. Taking the tries one by one would be quadratic if they were large, and
