@@ -3,11 +3,11 @@
 
 import composition { Composition, Trend, mean, weighted_mean }
 import random
-import runtime
+import ./jobs { cpu_micros }
 
 const count = 10_000
 
-// Most take two or three times as long. The rest is room for a busy machine.
+// Most take about twice as long. The rest is room for a busy machine.
 const most_overhead = 6.0
 
 type Summary = plain_mean | weighted | trend
@@ -36,10 +36,6 @@ fn Summary.of(self, wholes: [Composition]) -> Composition {
 
 fn numbered(wholes: [Composition]) -> List<(F64, Composition)> {
   List.filled_by(wholes.size, at => (F64(at + 1), wholes[at]))
-}
-
-fn cpu_micros() -> Int {
-  runtime.read(:cpu_micros) else panic("a native program counts its time")
 }
 
 // Times summaries of `size` values that are drawn with repeats.

@@ -1,9 +1,9 @@
 // Builds means and trends in many shapes, and times each way of using them. A call's time should
 // follow how many values it's handed, and not their records or how they were made.
 
-import composition { Composition, Trend, mean, weighted_mean }
+import composition { Composition, Problem, Trend, mean, weighted_mean }
 import random
-import runtime
+import ./jobs { cpu_micros, sample, sample_set }
 
 // A use takes a few microseconds, and one that merged these values' records would take thousands.
 const most_micros = 200
@@ -20,21 +20,10 @@ fn Use.apply(self, own: Composition, one: Composition, other: Composition) -> Co
   }
 }
 
-fn sample(name: Str, at: Int) -> Composition {
-  amounts = [("a", 1.0), ("b", 1.0 + F64(at % 97)), ("c", 0.0)]
-  Composition.replacing_zeros(amounts, :amount(0.5), sample: "{name} {at}")
-}
-
-fn mean_of_set(name: Str, size: Size) -> Composition {
-  mean(List.filled_by(size, at => sample(name, at)))
-}
-
-fn cpu_micros() -> Int {
-  runtime.read(:cpu_micros) else panic("a native program counts its time")
-}
+fn mean_of_set(name: Str, size: Size) -> Composition { mean(sample_set(name, size)) }
 
 // A call that's slow is tried again, since the machine may just have been busy.
-fn check_time(what: Str, value_count: Int, call: fn() -> Composition fails composition.Problem) {
+fn check_time(what: Str, value_count: Int, call: fn() -> Composition fails Problem) {
   var took = 0
   for _ in 0..20 {
     start = cpu_micros()
@@ -70,11 +59,7 @@ fn drawn_summaries() {
   }
 }
 
-fn running_averages(
-  what: Str,
-  count: Size,
-  next: fn(Str, Int) -> Composition fails composition.Problem,
-) {
+fn running_averages(what: Str, count: Size, next: fn(Str, Int) -> Composition fails Problem) {
   var one = next("one", 0), other = next("other", 0)
   for at in 1..count {
     one = weighted_mean([(F64(at), one), (1.0, next("one", at))])
@@ -84,8 +69,36 @@ fn running_averages(
   }
 }
 
+// A long chain of calls over the same samples is tidied now and then. README.md says what stays
+// quick even so, wherever the chain is stopped.
+fn chains_over_the_same_samples() {
+  samples = sample_set("hour", 3000)
+  (own, other) = (sample("own", 0), mean_of_set("other", 2000))
+  extras = List.filled_by(50, at => mean_of_set("extra {at}", 32))
+  var weighted = own, smoothed = own
+  for at in 0..400 {
+    window = mean(samples[at..at + 2000])
+    weighted = weighted_mean([(9.0, weighted), (1.0, window)])
+    smoothed = smoothed.interpolate(window, 0.1)
+    check_time("8 calls on a weighted mean of {at + 1} windows", 16, () => {
+      var whole = weighted
+      for extra in extras[..8] { whole = whole.interpolate(extra, 0.5) }
+      whole
+    })
+
+    remedied = mean([copy smoothed])
+    check_uses("the mean of a chain of {at + 1} windows", remedied, other)
+    check_time("50 means in a row, from the mean of a chain of {at + 1} windows", 50, () => {
+      var whole = remedied
+      for extra in extras { whole = mean([whole, extra]) }
+      whole
+    })
+  }
+}
+
 fn main() {
   drawn_summaries()
   running_averages("samples", 30_000, (name, at) => sample(name, at))
   running_averages("means", 1000, (name, at) => mean_of_set("{name} {at}", 200))
+  chains_over_the_same_samples()
 }

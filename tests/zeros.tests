@@ -170,6 +170,34 @@ test "any number of overlapping means can go into one value" {
   }
 }
 
+// These chains are long enough to be tidied several times, with tries both small and large.
+test "nor is a record lost or repeated in a long loop over the same samples" {
+  days = List.filled_by(1500, at => "day {at.zero_pad(4)}")
+  samples = days.map(day => with_a_zero(day))
+  (width, stride, is_by_mean) = (each(40, 600), each(0, 2), each(false, true))
+
+  // A stride of 0 goes round the same means again and again, and 2 keeps making new ones.
+  fillers = List.filled_by(70, at => mean(samples[at..at + 32]))
+  var running = mean(fillers), due = Set.of(days[..101])
+  for at in 0..400 {
+    first = at * stride + at % 2 * 100
+    window = mean(samples[first..first + width]).interpolate(fillers[at % 70], 0.5)
+    running = if is_by_mean { mean([running, window]) } else { running.interpolate(window, 0.5) }
+    due.extend(days[first..first + width])
+    if at % 7 == 0 { expect recorded_samples(running) == due.keys().sorted() }
+  }
+}
+
+test "samples with one name are listed in the same order, however they were combined" (seed: u8) {
+  var samples = List.filled_by(80, at => replacing([1.0, 0.0], :amount(F64(at + 1))))
+  listed = mean(samples).replacements()
+  var rng = random.new(seed)
+  rng.shuffle(edit samples)
+  expect listed.size == 80
+  expect mean(samples[..35]).add(mean(samples[30..70])).add(mean(samples[70..])).replacements()
+    == listed
+}
+
 fn day(name: Str, amounts: [(Str, F64)]) -> Composition {
   Composition.replacing_zeros(amounts, :amount(0.5), sample: name)
 }

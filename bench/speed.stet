@@ -1,0 +1,93 @@
+// Declaring zeros mustn't make a job slow. Each job's limit covers making its samples and
+// listing its last result's records.
+
+import composition { Composition, Problem, Trend, mean, weighted_mean }
+import random
+import ../test/jobs { Loop, cpu_micros, lists, moving_means, sample_set }
+
+// A job that's slow is tried again, since the machine may just have been busy.
+fn check(what: Str, limit: Duration, is_right: fn() -> Bool fails Problem) {
+  for _ in 0..3 {
+    start = cpu_micros()
+    if not is_right() { panic("wrong answer: {what}") }
+    took = cpu_micros() - start
+    Console.print("{what}: {took / 1000} ms, of {limit.ms()}")
+    if took < limit.micros() { return }
+  }
+
+  panic("too slow: {what}")
+}
+
+fn means_of_sets(name: Str, count: Size, size: Size) -> List<Composition> {
+  List.filled_by(count, at => mean(sample_set("{name} {at}", size)))
+}
+
+type Summary = weighted | plain_mean | trend
+
+fn summaries_of_means(summary: Summary, count: Size) -> Bool fails Problem {
+  means = means_of_sets("region", count, 100_000 / count)
+  var last = means[0]
+  for call in 0..1000 {
+    numbered = List.filled_by(count, at => (1.0 + F64((at * 7 + call) % 13), means[at]))
+    last = match summary {
+      :weighted => weighted_mean(numbered)
+      :plain_mean => mean(means)
+      :trend => Trend.fit(numbered).at(0.0)
+    }
+  }
+
+  lists(last, 100_000)
+}
+
+fn three_means_of_means() -> Bool fails Problem {
+  wholes = ["x", "y", "z"].map(name => mean(means_of_sets(name, 24, 500)))
+  var last = wholes[0]
+  for call in 0..1000 {
+    last = wholes[0].interpolate(wholes[1], F64(call) / 1000.0).add(wholes[2])
+  }
+
+  lists(last, 36_000)
+}
+
+fn running_average(samples: [Composition]) -> Composition {
+  var average = samples[0]
+  for at in 1..samples.size {
+    average = weighted_mean([(F64(at), average), (1.0, samples[at])])
+  }
+
+  average
+}
+
+fn two_running_averages(size: Size) -> Bool fails Problem {
+  one = mean([running_average(sample_set("one", size))])
+  other = mean([running_average(sample_set("other", size))])
+  var last = one
+  for sample in sample_set("own", 10_000) { last = sample.subtract(one).add(other) }
+  lists(last, 2 * size + 1)
+}
+
+fn bootstrap() -> Bool fails Problem {
+  samples = sample_set("own", 10_000)
+  var rng = random.new(1), drawn = List<Int>(), last = samples[0]
+  for _ in 0..1000 {
+    drawn = List.filled_by(samples.size, _ => rng.below(samples.size))
+    last = mean(drawn.map(at => samples[at]))
+  }
+
+  lists(last, Set.of(drawn).size)
+}
+
+fn main() {
+  for summary in Summary.all {
+    for count in [25, 50, 200] {
+      check("{summary.name} of {count} means", 5s, () => summaries_of_means(summary, count))
+    }
+  }
+
+  check("three means of means", 5s, () => three_means_of_means())
+  check("running averages of 30,000", 5s, () => two_running_averages(30_000))
+  check("running averages of 6,000", 5s, () => two_running_averages(6000))
+  check("a bootstrap", 5s, () => bootstrap())
+  check("moving means", 2s, () => lists(moving_means()[8040], 720))
+  for job in Loop.all { check(job.name, 5s, () => job.is_right()) }
+}
