@@ -139,7 +139,14 @@ pub fn History.of_mean(histories: [History]) -> History {
   claim identical(result.due, histories.flat_map(history => history.due))
 
   var samples = List<Frozen<Node>>(), bundles = List<Frozen<Node>>(), calls = 0
-  for history in histories {
+  for at, history in histories {
+    invariant if collision_in(histories[..at]) is none {
+      have_same_records(
+        listed_in(samples) + listed_in(bundles),
+        histories[..at].flat_map(earlier => earlier.due),
+      )
+    }
+
     calls = max(calls, history.wasteful_calls)
     if history.bundle is some(bundle) { bundles.push(bundle) }
     trie = history.loose else continue
@@ -151,8 +158,10 @@ pub fn History.of_mean(histories: [History]) -> History {
   }
 
   (pool, met_in_loose) = distinct(samples)
+  spec given = bundles
   if pool.size > most_in_bucket { bundles.push(trie_of(pool, 0)) }
   loose = if 1 <= pool.size <= most_in_bucket { some(trie_of(pool, 0)) } else { none }
+  prove have_same_records(listed_by(loose) + listed_in(bundles), listed_in(pool) + listed_in(given))
   most = if histories.size > most_in_large_mean { most_in_large_mean } else { most_bundles }
   allowed = if histories.size == 1 { patience_of_lone_mean } else { patience_of_mean }
   (bundle, wasteful_calls, met_in_bundles) = bundled(bundles, most, calls, allowed)
@@ -169,17 +178,29 @@ pub fn History.of_mean(histories: [History]) -> History {
 pub spec fn History.first_collision(self) -> Collision? {
   claim if result is some(found) { found.is_real() }
 
-  @collision else @samples().1
+  if @collision is not none { return @collision }
+  (_, met) = try @samples_if_found()
+  met
 }
+
+// To a proof, this is none if the search runs out of memory, and so never returns.
+fn History.samples_if_found(self) -> (List<Frozen<Node>>, Met)? { @samples() }
 
 // Returns the records in order of their samples' names, and then as the parts were given.
 pub fn History.records(self) -> List<Replacement> {
   claim never panics
   claim terminates
   claim if @first_collision() is none { have_same_records(result, @due) }
+  claim if @bundle is none and @loose is none { result.is_empty() }
+  claim if @bundle is none and @loose is some(node) and node.content is :sample(own) {
+    if own.all(record => record.sample == own[0].sample) { identical(result, own) }
+  }
 
   var records = List<Replacement>()
-  for sample in @samples().0 {
+  (samples, _) = @samples()
+  for at, sample in samples {
+    invariant identical(records, listed_in(samples[..at]))
+
     if sample.content is :sample(own) { records.extend(own) }
   }
 

@@ -91,6 +91,8 @@ fn distinct(take nodes: List<Frozen<Node>>) -> (List<Frozen<Node>>, Met) {
 
   nodes.sort_by_int(node => node.key())
   spec sorted = nodes
+  proof same_nodes_same_records(sorted, old nodes)
+  proof repeats_add_no_records(sorted)
   nodes.dedup_by(node => node.fingerprint)
   (nodes, proof_only(collision_among(sorted)))
 }

@@ -64,6 +64,8 @@ fn with_samples(trie: Frozen<Node>, samples: [Frozen<Node>], depth: Int) -> (Fro
   (low, met_low) = with_samples(old_low, new_low, depth + 1)
   (high, met_high) = with_samples(old_high, new_high, depth + 1)
   if low.fingerprint == old_low.fingerprint and high.fingerprint == old_high.fingerprint {
+    proof fingerprints_tell_records_apart(low, old_low)
+    proof fingerprints_tell_records_apart(high, old_high)
     spec met = collision_between(low, old_low) else collision_between(high, old_high)
     return (trie, proof_only(met_low else met_high else met))
   }
@@ -79,9 +81,14 @@ fn bucket_with_samples(
   claim agree(result.0.listed(), bucket.listed() + listed_in(samples), result.1)
 
   var all = samples_in(bucket), has_grown = false, met: Met = proof_only(none)
-  for sample in samples {
+  for index, sample in samples {
+    invariant agree(listed_in(all), bucket.listed() + listed_in(samples[..index]), met)
+    invariant has_grown or identical(listed_in(all), bucket.listed())
+
     at = all.partition_point(known => known.key() < sample.key())
     if at < all.size and all[at].fingerprint == sample.fingerprint {
+      proof fingerprints_tell_records_apart(all[at], sample)
+      proof records_are_in_some_node(all)
       met = proof_only(met else collision_between(all[at], sample))
     } else {
       all.insert(at, sample)

@@ -15,6 +15,55 @@ spec fn listed_by(node: Frozen<Node>?) -> [Replacement] {
   if node is some(present) { present.listed() } else { [] }
 }
 
+// How many nodes it would have if none were shared.
+spec fn Node.extent(self) -> Int {
+  claim result >= 1
+
+  match @content {
+    :sample(_) => 1
+    :group(_, members) => 1 + extent_of(members)
+  }
+}
+
+spec fn extent_of(nodes: [Frozen<Node>]) -> Int {
+  claim result >= 0
+
+  nodes.sum(node => node.extent())
+}
+
+spec fn Node.is_like(self, other: Node) -> Bool {
+  have_same_records(@listed(), other.listed()) and @extent() == other.extent()
+}
+
+spec fn has_records_of(records: [Replacement], others: [Replacement]) -> Bool {
+  every record: Replacement {
+    if has_record(others, record) { has_record(records, record) }
+  }
+}
+
+proof fn records_are_in_some_node(nodes: [Frozen<Node>]) {
+  claim every record: Replacement {
+    has_record(listed_in(nodes), record) == any node in nodes { has_record(node.listed(), record) }
+  }
+
+  if nodes.size > 0 { records_are_in_some_node(nodes[..nodes.size - 1]) }
+}
+
+proof fn same_nodes_same_records(a: [Frozen<Node>], b: [Frozen<Node>]) {
+  require every one in a {
+    any other in b { identical(one, other) }
+  }
+
+  require every other in b {
+    any one in a { identical(one, other) }
+  }
+
+  claim have_same_records(listed_in(a), listed_in(b))
+
+  records_are_in_some_node(a)
+  records_are_in_some_node(b)
+}
+
 // Whether this is the message that's hashed for a node's fingerprint.
 spec fn describes(message: [u8], content: Content) -> Bool {
   match content {
@@ -69,12 +118,115 @@ spec fn collision_among(nodes: [Frozen<Node>]) -> Collision? {
 
 proof fn fingerprints_tell_records_apart(one: Node, other: Node) {
   require one.fingerprint == other.fingerprint
+  decreases (one.extent(), 0)
 
-  claim agree(one.listed(), other.listed(), collision_between(one, other))
+  claim if collision_between(one, other) is some(found) {
+    found.is_real()
+  } else {
+    one.is_like(other)
+  }
 
   if one.message == other.message {
     if one.content is :sample(mine) and other.content is :sample(theirs) {
       records_read_back(by_part(mine), by_part(theirs), one.message)
+    }
+
+    if one.content is :group(_, mine) and other.content is :group(_, theirs) {
+      prove spelled_members(mine) == one.message[2..]
+      prove spelled_members(theirs) == one.message[2..]
+      members_read_back(mine, theirs)
+    }
+  }
+}
+
+proof fn members_read_back(a: [Frozen<Node>], b: [Frozen<Node>]) {
+  require spelled_members(a) == spelled_members(b)
+  decreases (extent_of(a), 1)
+
+  claim if collision_in_pairs(a, b) is some(found) {
+    found.is_real()
+  } else {
+    have_same_records(listed_in(a), listed_in(b)) and extent_of(a) == extent_of(b)
+  }
+
+  if a.size > 0 {
+    last = a.size - 1
+    prove spelled_members(a[..last]) == spelled_members(a)[..32 * last]
+    prove spelled_members(b[..last]) == spelled_members(b)[..32 * last]
+    prove a[last].fingerprint[..] == spelled_members(a)[32 * last..]
+    prove b[last].fingerprint[..] == spelled_members(b)[32 * last..]
+    members_read_back(a[..last], b[..last])
+    fingerprints_tell_records_apart(a[last], b[last])
+  }
+}
+
+proof fn repeats_add_no_records(nodes: [Frozen<Node>]) {
+  claim agree(
+    listed_in(nodes.deduped_by(node => node.fingerprint)),
+    listed_in(nodes),
+    collision_among(nodes),
+  )
+
+  if nodes.size > 0 { repeats_add_no_records(nodes[..nodes.size - 1]) }
+  if nodes.size > 1 and nodes[nodes.size - 2].fingerprint == nodes[nodes.size - 1].fingerprint {
+    fingerprints_tell_records_apart(nodes[nodes.size - 2], nodes[nodes.size - 1])
+    records_are_in_some_node(nodes[..nodes.size - 1])
+  }
+}
+
+// Whether each of `wanted` is like one of the nodes.
+spec fn covers(nodes: [Frozen<Node>], wanted: [Frozen<Node>]) -> Bool {
+  every one in wanted {
+    any node in nodes { node.is_like(one) }
+  }
+}
+
+// Whether a search that has seen these nodes has opened all of `done` that it should.
+spec fn has_opened(nodes: [Frozen<Node>], done: [Frozen<Node>], largest: Int) -> Bool {
+  every node in done {
+    if node.opens(largest) and node.content is :group(_, members) { covers(nodes, members) }
+  }
+}
+
+proof fn opening_leaves_less(before: [Frozen<Node>], after: [Frozen<Node>], at: Int) {
+  require 0 <= at < before.size <= after.size, identical(after[..before.size], before)
+  require extent_of(after[before.size..]) < before[at].extent()
+
+  claim extent_of(after[at + 1..]) < extent_of(before[at..])
+
+  prove identical(after[at + 1..], before[at + 1..] + after[before.size..])
+  prove identical(before[at..], [before[at]] + before[at + 1..])
+}
+
+// Once there's nothing left to open, each record is in a node that stayed closed. It can be
+// followed down through the members, since each has less extent than its group.
+proof fn pieces_have_every_record(
+  nodes: [Frozen<Node>],
+  largest: Int,
+  wanted: [Frozen<Node>],
+  record: Replacement,
+) {
+  require has_opened(nodes, nodes, largest), covers(nodes, wanted)
+  decreases extent_of(wanted)
+
+  claim if has_record(listed_in(wanted), record) {
+    any piece in nodes {
+      not piece.opens(largest) and has_record(piece.listed(), record)
+    }
+  }
+
+  if wanted.last() is some(last) {
+    pieces_have_every_record(nodes, largest, wanted[..wanted.size - 1], record)
+    prove every node in nodes {
+      if node.is_like(last) and has_record(node.listed(), record) {
+        any piece in nodes {
+          not piece.opens(largest) and has_record(piece.listed(), record)
+        }
+      }
+    } by {
+      if node.is_like(last) and node.opens(largest) and node.content is :group(_, members) {
+        pieces_have_every_record(nodes, largest, members, record)
+      }
     }
   }
 }
