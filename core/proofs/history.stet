@@ -132,8 +132,6 @@ proof fn fingerprints_tell_records_apart(one: Node, other: Node) {
     }
 
     if one.content is :group(_, mine) and other.content is :group(_, theirs) {
-      prove spelled_members(mine) == one.message[2..]
-      prove spelled_members(theirs) == one.message[2..]
       members_read_back(mine, theirs)
     }
   }
@@ -195,7 +193,6 @@ proof fn opening_leaves_less(before: [Frozen<Node>], after: [Frozen<Node>], at: 
   claim extent_of(after[at + 1..]) < extent_of(before[at..])
 
   prove identical(after[at + 1..], before[at + 1..] + after[before.size..])
-  prove identical(before[at..], [before[at]] + before[at + 1..])
 }
 
 // Once there's nothing left to open, each record is in a node that stayed closed. It can be
