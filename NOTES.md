@@ -1,10 +1,10 @@
 # Notes
 
-## Open question
-- May showing every part as at least 1 put another part more than one unit off? Taking the units as
-  the ticket says would show 997, 1, 1, 1 as 97, 1, 1, 1 of 100, where the first is 99.7. That breaks
-  rule 2, which the ticket doesn't mention, so today it's refused. This is likely whenever a whole
-  has several traces and few large parts. If you'd rather have 97, rule 2 needs an exception.
+## Open questions
+- Is it enough that ties survive a trip up to 10,000 while no part is over 10^30 times another? The
+  ticket gives no such condition, but a float coordinate has too few digits without one. The parts
+  a 4997.5, gold 1e-280, b 5002.5 give 4997, 0, 5003 of 10,000, and 4998, 0, 5002 after a trip. It was
+  seen from about 10^150 up.
 
 ## Rules that must always hold
 1. No average, trend or other result gives me a share that's negative, zero or not a number, and
@@ -45,6 +45,9 @@
 - Above a total of a million, a rounding tie may go either way, even between sizes that count as
   equal, since the shares' 15 digits can't always show it. Between parts with exactly the same share,
   it still favors the earlier.
+- Once shares have been through coordinates or a trend, that limit is 10,000. Up to there, a tie
+  survives a trip to coordinates and back, and a trend through two samples that's read at one's time,
+  if no part of them is over 10^30 times another.
 - Plain rounding and subtotals can display a total of 0, and refuse a negative one. Subtotals report
   that before a grouping that doesn't fit the whole.
 - A grouping with several faults is refused for one of them, which may depend on the order that it

@@ -60,6 +60,9 @@ not much smaller than that would be zero as a float.
 then to the earlier. Sizes count as equal to within one part in 10^12, measured from the size at
 which the spare units run out. So rounding error doesn't make one of two equal parts the larger.
 Above a total of a million, it can make one remainder the larger, and then there's no tie to break.
+Once shares have been through coordinates or a trend, a tie may go either way above a total of
+10,000. Up to 10,000, it survives a trip to coordinates and back, and a trend through two samples
+that's read at one's time, unless a part is over 10^30 times another.
 
 **Zeros.** `Composition(amounts)` refuses a zero. With `replacing_zeros`, the policy is one of these:
 
@@ -266,7 +269,8 @@ These are only tested too:
   only fail when they have to.
 - Looking up a policy's value for a zero, and using it.
 - The order of the records of several samples, and how many times each is listed.
-- How ties in either rounding and in subtotals are broken.
+- How ties in either rounding and in subtotals are broken, and that they survive a trip through
+  coordinates or a trend.
 - Which problem `round_at_least_one` fails with.
 - Which groupings are refused when they're declared, and the culprit that each failure names.
 - The names of merged groups, and the order of the parts and rows that a merge, a split or subtotals
