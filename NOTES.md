@@ -5,6 +5,10 @@
   ticket gives no such condition, but a float coordinate has too few digits without one. The parts
   a 4997.5, gold 1e-280, b 5002.5 give 4997, 0, 5003 of 10,000, and 4998, 0, 5002 after a trip. It was
   seen from about 10^150 up.
+- May rule 16 have one exception? A long loop over the same samples has to clear out repeats now and
+  then, or it would grow without end, and today such loops are small. So a mean that ends a chain of
+  120 or more such calls can be slow to put into another mean or trend, at one length in a
+  hundred or fewer. README.md says so, and `mean([value])` mends it.
 
 ## Rules that must always hold
 1. No average, trend or other result gives me a share that's negative, zero or not a number, and
@@ -30,6 +34,7 @@
 14. Where plain rounding shows no 0, `round_at_least_one` gives exactly the same numbers.
 15. A result lists the records of every sample that went into it, and no others, each once, whatever
     order I gave its parts in.
+16. Using a mean or a trend is quick however many records it has, and however its samples were made.
 
 ## Other rules
 - Rounding gives the spare units to the largest remainders. Remainders within half a billionth of a

@@ -76,10 +76,23 @@ sample into every mean, forecast and set of coordinates that's computed from it.
 name of its own, since two with the same name, amounts and replacements count as one, in whatever
 order their parts were given.
 
-A mean or a trend is cheap to use however many records it has, for up to 64 large ones in one
-result. A value that you build up one sample at a time, such as a running average, isn't: combining
-it with other data can cost time and memory for each of its records. If it has thousands and you use
-it many times, use `composition.mean([average])` in its place, which has exactly the same shares.
+**Speed with zeros.** Making a mean or a trend takes about two or three times as long with zeros
+declared. Using one takes time for the values that you hand the call, however many records they
+have. Listing records takes time for each, and for each different mean that brought it in. Only two
+ways of building a value can make it slow to use:
+
+- **Adding thousands of samples with zeros one at a time,** by `add`, `subtract`, `interpolate` or
+  `split`. One of those calls on two such values costs time and memory for each record. A running
+  average that's kept up by `weighted_mean` doesn't have this cost.
+- **A chain of over 60 calls, each using the result of the one before, if the same samples went into
+  it through several different means.** Smoothing a series of moving means is one. At most one call
+  in every 60 stops to clear out the repeats, which takes time for each record. If the chain ends
+  just short of that, a call that uses its result is slow each time that you make it. A mean or a
+  trend always has at least 8 calls of `add`, `subtract`, `interpolate` or `split` left before then.
+
+The remedy for both is to take `composition.mean([value])` once, and use that in the value's place.
+It has exactly the same shares and records. From values that you've treated so, any 50 calls in a row
+are quick, however often you make them, so long as you don't take the mean of one alone again.
 
 **Coordinates.** A basis turns n shares into n - 1 numbers that can vary freely (isometric
 log-ratios). The contrasts that you choose come first, and the rest are filled in. Two contrasts must
@@ -226,7 +239,7 @@ proved. They hold for every call that doesn't panic. Three gaps are shared:
    parts it has n - 1 contrasts, gives n - 1 coordinates, and refuses any other number of them.
    That coordinates convert back to the same shares, and keep distances, is only tested.
 8. **Listing records.** `replacements()` on any shares always ends, and can't panic unless it runs
-   out of memory or stack, or counts 2^63 samples. For a new sample it gives the records in 4 above.
+   out of memory. For a new sample it gives the records in 4 above.
 9. **Coordinates and their basis.** Coordinates that a basis made are only converted by one with the
    same parts and the same `contrasts()`, whatever values they've been given. If they have the right
    number of values, they fail with `:another_basis` exactly when the basis isn't the same.
@@ -268,7 +281,8 @@ These are only tested too:
 - That valid amounts are accepted, and that scaling, extending a line and converting from coordinates
   only fail when they have to.
 - Looking up a policy's value for a zero, and using it.
-- The order of the records of several samples, and how many times each is listed.
+- The order of the records of several samples, and that each sample is listed once, whatever the order
+  of its parts. That's the part of rule 15 that 4 doesn't cover.
 - How ties in either rounding and in subtotals are broken, and that they survive a trip through
   coordinates or a trend.
 - Which problem `round_at_least_one` fails with.
@@ -278,8 +292,8 @@ These are only tested too:
 - Which rows of subtotals get the spare units, and that with no groups they're the same as `round`.
 
 test/large.stet runs the main calls on 100,000 parts, with groups side by side and all nested, and
-on 100,000 samples. test/combining.stet limits the time and memory that it takes to use a mean or a
-trend with many records.
+on 100,000 samples. The other scripts in test/ limit the time and memory that it takes to make and
+use means and trends with many records, and to run long loops over the same samples.
 
 ## What's checked at run time
 

@@ -22,9 +22,9 @@ fn bundled(
   (tidy, 0, proof_only(met else met_tidying))
 }
 
-// A nest's members are taken out and listed once, so a loop that
-// keeps using the same few bundles doesn't grow. More than `most` go into an inner nest, which
-// later calls leave closed.
+// Puts the bundles in one nest. Those that are nests are opened first, so a loop that keeps using
+// the same few doesn't grow. More than `most` go into an inner nest, which later calls leave
+// closed.
 fn nested(take bundles: List<Frozen<Node>>, most: Size) -> (Frozen<Node>?, Met) {
   claim agree(listed_by(result.0), listed_in(old bundles), result.1)
 

@@ -19,8 +19,7 @@ pub fn Census.of_sample(fingerprint: [u8; 32]) -> Census {
 }
 
 pub fn Census.add(edit self, other: Census) {
-  // Repeats can double on every call, and past this many, it makes no difference how many there
-  // are.
+  // Repeats can double on every call. Long before the count stops, it's wasteful anyway.
   @with_repeats = @with_repeats.saturating_add(other.with_repeats)
   for at, edit word in @least_words { word = min(word, other.least_words[at]) }
 }
