@@ -76,10 +76,10 @@ sample into every mean, forecast and set of coordinates that's computed from it.
 name of its own, since two with the same name, amounts and replacements count as one, in whatever
 order their parts were given.
 
-**Speed with zeros.** Making a mean or a trend takes about two or three times as long with zeros
+**Speed with zeros.** Making a mean or a trend usually takes two or three times as long with zeros
 declared. Using one takes time for the values that you hand the call, however many records they
-have. Listing records takes time for each, and for each different mean that brought it in. Only two
-ways of building a value can make it slow to use:
+have. Listing records takes time for each, and for each different mean that brought it in, so keep
+the list if you need it often. Only two ways of building a value can make it slow to use:
 
 - **Adding thousands of samples with zeros one at a time,** by `add`, `subtract`, `interpolate` or
   `split`. One of those calls on two such values costs time and memory for each record. A running

@@ -30,6 +30,7 @@ fn halves(samples: [Frozen<Node>], depth: Int) -> ([Frozen<Node>], [Frozen<Node>
 // This costs time and memory for each bucket in which the two differ.
 // allow(deep-input): the depth is at most a key's 63 bits.
 fn union(one: Frozen<Node>, other: Frozen<Node>, depth: Int) -> (Frozen<Node>, Met) {
+  claim terminates
   claim agree(result.0.listed(), one.listed() + other.listed(), result.1)
 
   if one.fingerprint == other.fingerprint {
