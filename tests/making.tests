@@ -65,3 +65,10 @@ test "the smallest part still has a share among very many of the largest" {
   whole = Composition(List.filled_by(5000, at => (names[at][..], if at == 0 { tiny } else { 1.0 })))
   expect whole.share("part 0") == tiny / 4999.0
 }
+
+test "names are compared with their case" {
+  whole = Composition([("Rent", 3.0), ("rent", 1.0)])
+  expect "{whole}" == "Rent 75.0%, rent 25.0%"
+  expect whole.share("RENT") fails :unknown_part("RENT")
+  expect whole.add(Composition([("rent", 1.0), ("RENT", 1.0)])) fails :unmatched_part("Rent")
+}

@@ -55,6 +55,19 @@ test "a merge is refused past the limit of 2^1000" {
   expect whole.merge(Grouping([group("g", ["a", "b"])])).ratio("g", "d") == F64(1.0).ldexp(1000)
 }
 
+test "a wrong name is reported before a result that's too extreme" {
+  whole = of([1.0, 1.0, 1.0, F64(1.0).ldexp(-999)])
+  expect whole.merge(Grouping([group("g", ["a", "b", "c", "gas"])])) fails :unknown_member("gas")
+}
+
+test "merging traces lets them show" {
+  whole = of([997.0, 1.0, 1.0, 1.0])
+  expect whole.round_at_least_one(100) fails :no_units_to_spare
+  merged = whole.merge(Grouping([group("traces", ["b", "c", "d"])]))
+  expect merged.round_at_least_one(100) == [("a", 99), ("traces", 1)]
+  expect merged.round(100) == [("a", 100), ("traces", 0)]
+}
+
 test "records last through a merge, a trend and a split" {
   before = Composition([("housing", 800.0), ("food", 600.0), ("fun", 600.0)])
   amounts = [("rent", 900.0), ("power", 0.0), ("food", 600.0), ("fun", 400.0)]

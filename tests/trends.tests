@@ -24,6 +24,13 @@ test "times may be further apart than the largest float" {
   expect matches(trend.at(1.5e308), [1.0, 8.0])
 }
 
+test "a change can be over a negative time, or none" {
+  trend = Trend.fit([(2020.0, of([1.0, 1.0])), (2022.0, of([1.0, 4.0]))])
+  expect "{trend.change_over(-1.0)}" == "a 66.7%, b 33.3%"
+  expect "{trend.at(2019.0)}" == "a 66.7%, b 33.3%"
+  expect "{trend.change_over(0.0)}" == "a 50.0%, b 50.0%"
+}
+
 type Year = Int where 0 <= it <= 10
 
 // Fits a line to the logs of one part's amounts, and returns its amount at a time.

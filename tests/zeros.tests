@@ -27,6 +27,13 @@ test "each part can have an amount of its own" {
   expect replacing([1.0, 1.0, 1.0, 0.0], limits) fails :zero_amount("d")
 }
 
+test "a replacement may be larger than what was measured, and a policy may name other parts" {
+  policy = each(ZeroPolicy.amount(3.0), :amount_by_part(Map.of_pairs([("b", 3.0), ("x", 7.0)])))
+  whole = Composition.replacing_zeros(named([1.0, 0.0]), policy, sample: "S")
+  expect "{whole}" == "a 25.0%, b 75.0%"
+  expect records(whole) == ["S: the amount of b was 0, and is taken as 3"]
+}
+
 test "a zero can become a share" {
   day = replacing([30.0, 0.0, 10.0], :share(0.2))
   expect matches(day, [0.6, 0.2, 0.2])
@@ -272,4 +279,28 @@ test "each different sample is listed once, however it was written down" (
   listed = each(running, mean(wholes), mean(wholes.chunks(3).map(few => mean(few)))).replacements()
   expect listed.map(record => (record.sample, record.part, record.unit is :share)).sorted()
     == due.sorted()
+}
+
+fn serial_name(number: Int) -> Text { "s{number.zero_pad(4)}" }
+
+fn serial_amounts(number: Int) -> List<(Str, F64)> { named([1.0, F64(number), 0.0]) }
+
+fn serial_sample(number: Int) -> Composition { day(serial_name(number), serial_amounts(number)) }
+
+test "two large means list the samples that they share once, though their parts' order differs" {
+  early = mean(List.filled_by(600, at => serial_sample(at + 1)))
+  late = mean(List.filled_by(600, at => {
+    day(serial_name(at + 401), serial_amounts(at + 401).reversed())
+  }))
+
+  expect recorded_samples(early.subtract(late)) == List.filled_by(1000, at => serial_name(at + 1))
+}
+
+test "the mean of one running average has exactly its shares and its records" {
+  var running = serial_sample(1)
+  for number in 2..=100 { running = running.interpolate(serial_sample(number), 0.1) }
+  alone = mean([copy running])
+  expect alone.has_same_shares(running) and alone.shares() == running.shares()
+  expect alone.replacements() == running.replacements()
+  expect recorded_samples(alone) == List.filled_by(100, at => serial_name(at + 1))
 }
