@@ -4,20 +4,15 @@
 part of history
 
 // Returns one bundle for them all, and its `wasteful_calls`, given the most that any of them had.
-fn bundled(
-  bundles: [Frozen<Node>],
-  most: Size,
-  calls_before: Int,
-  calls_allowed: Int,
-) -> (Frozen<Node>?, Int, Met) {
+fn bundled(bundles: [Frozen<Node>], calls_before: Int, call: Call) -> (Frozen<Node>?, Int, Met) {
   claim agree(listed_by(result.0), listed_in(bundles), result.2)
 
-  (nest, met) = nested(bundles, most)
+  (nest, met) = nested(bundles, call.most_bundles)
   bundle = nest else return (none, 0, met)
   if not bundle.census.is_wasteful() { return (bundle, 0, met) }
   has_grown = bundles.all(given => given.fingerprint != bundle.fingerprint)
   calls = calls_before + Int(has_grown)
-  if calls <= calls_allowed { return (bundle, calls, met) }
+  if calls <= call.patience { return (bundle, calls, met) }
   (tidy, met_tidying) = tidied(bundle)
   (tidy, 0, proof_only(met else met_tidying))
 }
@@ -40,9 +35,6 @@ fn nested(take bundles: List<Frozen<Node>>, most: Size) -> (Frozen<Node>?, Met) 
     proof_only(met_outside else met_inside),
   )
 }
-
-// Tries up to this size are quicker to take apart and pool than to merge.
-const largest_pooled = 500
 
 // Returns the same samples with few repeats. This can take time for each of them.
 fn tidied(bundle: Frozen<Node>) -> (Frozen<Node>, Met) {

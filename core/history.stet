@@ -15,7 +15,7 @@
 // No proof can show that SHA-256 never gives two messages the same fingerprint. What's proved is
 // that a record can't be lost in any other way, since a merge that lost one could name the two.
 
-part nodes, tries, bundles, proofs/history
+part history_limits, nodes, tries, bundles, proofs/history
 
 import sha256 { sha256_of }
 import ./census { Census }
@@ -30,19 +30,6 @@ pub Replacement is Shown {
     "{@sample}: the {@unit.name} of {@part} was 0, and is taken as {@value}"
   }
 }
-
-// A call takes time for each bundle of its values, so past this many, they're nested as one.
-const most_bundles = 64
-
-// A mean of more values than this keeps no more bundles than this, which leaves room for others.
-const most_in_large_mean = 24
-
-// How many wasteful calls in a row are allowed before one tidies up. A mean allows fewer, so that
-// it leaves some for the calls that use it, and the mean of one value leaves the most. README.md
-// relies on these. None is less than `most_bundles`, or a loop over that many would keep tidying.
-const patience = 128
-const patience_of_mean = 120
-const patience_of_lone_mean = 64
 
 // A sample may be in several of the tries.
 pub type History {
@@ -116,7 +103,7 @@ pub fn History.merged(self, other: History) -> History {
   (loose, met_in_loose) = merged_loose(@loose, other.loose)
   bundles = present(@bundle, other.bundle)
   calls = max(@wasteful_calls, other.wasteful_calls)
-  (bundle, wasteful_calls, met_in_bundles) = bundled(bundles, most_bundles, calls, patience)
+  (bundle, wasteful_calls, met_in_bundles) = bundled(bundles, calls, :pair)
   History {
     loose,
     bundle,
@@ -162,9 +149,7 @@ pub fn History.of_mean(histories: [History]) -> History {
   if pool.size > most_in_bucket { bundles.push(trie_of(pool, 0)) }
   loose = if 1 <= pool.size <= most_in_bucket { some(trie_of(pool, 0)) } else { none }
   prove have_same_records(listed_by(loose) + listed_in(bundles), listed_in(pool) + listed_in(given))
-  most = if histories.size > most_in_large_mean { most_in_large_mean } else { most_bundles }
-  allowed = if histories.size == 1 { patience_of_lone_mean } else { patience_of_mean }
-  (bundle, wasteful_calls, met_in_bundles) = bundled(bundles, most, calls, allowed)
+  (bundle, wasteful_calls, met_in_bundles) = bundled(bundles, calls, call_for_mean(histories.size))
   History {
     loose,
     bundle,

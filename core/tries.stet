@@ -4,9 +4,6 @@
 
 part of history
 
-// Buckets make a trie about as quick to build, and as small, as a plain list of its samples.
-const most_in_bucket = 31
-
 // The samples have to be as `distinct` leaves them, and have the same first `depth` bits.
 // allow(deep-input): the depth is at most a key's 63 bits.
 fn trie_of(samples: [Frozen<Node>], depth: Int) -> Frozen<Node> {
