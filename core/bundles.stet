@@ -3,18 +3,34 @@
 
 part of history
 
-// Returns one bundle for them all, and its `wasteful_calls`, given the most that any of them had.
-fn bundled(bundles: [Frozen<Node>], calls_before: Int, call: Call) -> (Frozen<Node>?, Int, Met) {
-  claim agree(listed_by(result.0), listed_in(bundles), result.2)
+type Bundle {
+  node: Frozen<Node>,
+  // The longest chain of calls, up to the one that made this, that each added to a bundle and left
+  // it wasteful.
+  wasteful_calls: Int,
+}
 
-  (nest, met) = nested(bundles, call.most_bundles)
-  bundle = nest else return (none, 0, met)
-  if not bundle.census.is_wasteful() { return (bundle, 0, met) }
-  has_grown = bundles.all(given => given.fingerprint != bundle.fingerprint)
-  calls = calls_before + Int(has_grown)
-  if calls <= call.patience { return (bundle, calls, met) }
-  (tidy, met_tidying) = tidied(bundle)
-  (tidy, 0, proof_only(met else met_tidying))
+fn Bundle.of_trie(trie: Frozen<Node>) -> Bundle { Bundle { node: trie, wasteful_calls: 0 } }
+
+// Returns one bundle for them all, which is tidied if the call has run out of patience.
+fn bundled(bundles: [Bundle], call: Call) -> (Bundle?, Met) {
+  claim agree(listed_by_bundle(result.0), listed_in_bundles(bundles), result.1)
+
+  (nest, met) = nested(bundles.map(bundle => bundle.node), call.most_bundles)
+  node = nest else return (none, met)
+  wasteful_calls = wasteful_calls_behind(node, bundles)
+  if wasteful_calls <= call.patience { return (Bundle { node, wasteful_calls }, met) }
+  (tidy, met_tidying) = tidied(node)
+  (Bundle { node: tidy, wasteful_calls: 0 }, proof_only(met else met_tidying))
+}
+
+// A call that only passes on one of the bundles that it was given doesn't lengthen the chain.
+fn wasteful_calls_behind(node: Node, given: [Bundle]) -> Int {
+  if not node.census.is_wasteful() { return 0 }
+  var longest = 0
+  for bundle in given { longest = max(longest, bundle.wasteful_calls) }
+  has_grown = given.all(bundle => bundle.node.fingerprint != node.fingerprint)
+  longest + Int(has_grown)
 }
 
 // Puts the bundles in one nest. Those that are nests are opened first, so a loop that keeps using

@@ -35,15 +35,13 @@ pub Replacement is Shown {
 pub type History {
   // The trie that new samples are merged into.
   loose: Frozen<Node>?,
-  bundle: Frozen<Node>?,
-  // The longest chain of calls, up to this one, that each added to a bundle and left it wasteful.
-  wasteful_calls: Int,
+  bundle: Bundle?,
   // The records of every sample that went into this history, with repeats.
   pub readonly due: ProofOnly<List<Replacement>>,
   // The first collision that a merge has run into. None has ever been found, by anyone.
   pub readonly collision: ProofOnly<Collision?>,
 }
-  claim agree(listed_by(@loose) + listed_by(@bundle), @due, @collision)
+  claim agree(listed_by(@loose) + listed_by_bundle(@bundle), @due, @collision)
 
 pub spec data Collision { one: List<u8>, other: List<u8> }
 
@@ -70,13 +68,7 @@ spec fn agree(a: [Replacement], b: [Replacement], met: Collision?) -> Bool {
 pub fn History.empty() -> History {
   claim result.due.is_empty() and result.collision is none and result.records().is_empty()
 
-  History {
-    loose: none,
-    bundle: none,
-    wasteful_calls: 0,
-    due: proof_only([]),
-    collision: proof_only(none),
-  }
+  History { loose: none, bundle: none, due: proof_only([]), collision: proof_only(none) }
 }
 
 pub fn History.of_sample(amounts: [(Str, F64)], take records: List<Replacement>) -> History {
@@ -90,7 +82,6 @@ pub fn History.of_sample(amounts: [(Str, F64)], take records: List<Replacement>)
   History {
     loose: sample_node(amounts, records),
     bundle: none,
-    wasteful_calls: 0,
     due: proof_only(due),
     collision: proof_only(none),
   }
@@ -101,13 +92,10 @@ pub fn History.merged(self, other: History) -> History {
   claim if result.collision is none { @collision is none and other.collision is none }
 
   (loose, met_in_loose) = merged_loose(@loose, other.loose)
-  bundles = present(@bundle, other.bundle)
-  calls = max(@wasteful_calls, other.wasteful_calls)
-  (bundle, wasteful_calls, met_in_bundles) = bundled(bundles, calls, :pair)
+  (bundle, met_in_bundles) = bundled(present(@bundle, other.bundle), :pair)
   History {
     loose,
     bundle,
-    wasteful_calls,
     due: proof_only(@due + other.due),
     collision: proof_only(@collision else other.collision else met_in_loose else met_in_bundles),
   }
@@ -120,43 +108,55 @@ fn merged_loose(one: Frozen<Node>?, other: Frozen<Node>?) -> (Frozen<Node>?, Met
   (both, met)
 }
 
-// Merges the histories of a mean's samples. If their loose samples fill more than a bucket, they
-// become a bundle.
+// The history of a mean. Its values' loose samples are pooled, and if they fill more than a bucket,
+// they go into its bundle.
 pub fn History.of_mean(histories: [History]) -> History {
   claim identical(result.due, histories.flat_map(history => history.due))
 
-  var samples = List<Frozen<Node>>(), bundles = List<Frozen<Node>>(), calls = 0
+  var (samples, bundles) = samples_and_bundles(histories)
+  var (loose, met_in_loose) = pooled(samples)
+  if loose is some(pool) and not pool.fits_in_bucket() {
+    bundles.push(Bundle.of_trie(pool))
+    loose = none
+  }
+
+  (bundle, met_in_bundles) = bundled(bundles, call_for_mean(histories.size))
+  History {
+    loose,
+    bundle,
+    due: proof_only(histories.flat_map(history => history.due)),
+    collision: proof_only(collision_in(histories) else met_in_loose else met_in_bundles),
+  }
+}
+
+// Takes the small loose tries apart. A larger one is kept whole, so a mean takes no time for it.
+fn samples_and_bundles(histories: [History]) -> (List<Frozen<Node>>, List<Bundle>) {
+  claim if collision_in(histories) is none {
+    have_same_records(
+      listed_in(result.0) + listed_in_bundles(result.1),
+      histories.flat_map(history => history.due),
+    )
+  }
+
+  var samples = List<Frozen<Node>>(), bundles = List<Bundle>()
   for at, history in histories {
     invariant if collision_in(histories[..at]) is none {
       have_same_records(
-        listed_in(samples) + listed_in(bundles),
+        listed_in(samples) + listed_in_bundles(bundles),
         histories[..at].flat_map(earlier => earlier.due),
       )
     }
 
-    calls = max(calls, history.wasteful_calls)
     if history.bundle is some(bundle) { bundles.push(bundle) }
     trie = history.loose else continue
-    if trie.census.with_repeats > most_in_bucket {
-      bundles.push(trie)
-    } else {
+    if trie.fits_in_bucket() {
       add_opened(edit samples, trie, :bucket)
+    } else {
+      bundles.push(Bundle.of_trie(trie))
     }
   }
 
-  (pool, met_in_loose) = distinct(samples)
-  spec given = bundles
-  if pool.size > most_in_bucket { bundles.push(trie_of(pool, 0)) }
-  loose = if 1 <= pool.size <= most_in_bucket { some(trie_of(pool, 0)) } else { none }
-  prove have_same_records(listed_by(loose) + listed_in(bundles), listed_in(pool) + listed_in(given))
-  (bundle, wasteful_calls, met_in_bundles) = bundled(bundles, calls, call_for_mean(histories.size))
-  History {
-    loose,
-    bundle,
-    wasteful_calls,
-    due: proof_only(histories.flat_map(history => history.due)),
-    collision: proof_only(collision_in(histories) else met_in_loose else met_in_bundles),
-  }
+  (samples, bundles)
 }
 
 // The first collision that building this history or listing its records runs into.
@@ -194,12 +194,12 @@ pub fn History.records(self) -> List<Replacement> {
 }
 
 fn History.samples(self) -> (List<Frozen<Node>>, Met) {
-  pieces_of(present(@loose, @bundle), Int.max_value())
+  pieces_of(present(@loose, @bundle?.node), Int.max_value())
 }
 
-fn present(one: Frozen<Node>?, other: Frozen<Node>?) -> List<Frozen<Node>> {
-  var nodes = List<Frozen<Node>>()
-  if one is some(node) { nodes.push(node) }
-  if other is some(node) { nodes.push(node) }
-  nodes
+fn present<T: Owned + Copy>(one: T?, other: T?) -> List<T> {
+  var items = List<T>()
+  if one is some(item) { items.push(item) }
+  if other is some(item) { items.push(item) }
+  items
 }

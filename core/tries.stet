@@ -4,6 +4,17 @@
 
 part of history
 
+fn Node.fits_in_bucket(self) -> Bool { @census.with_repeats <= most_in_bucket }
+
+// Returns the trie of some samples, which may be in any order and have repeats.
+fn pooled(take samples: List<Frozen<Node>>) -> (Frozen<Node>?, Met) {
+  claim agree(listed_by(result.0), listed_in(old samples), result.1)
+
+  (different, met) = distinct(samples)
+  if different.is_empty() { return (none, met) }
+  (trie_of(different, 0), met)
+}
+
 // The samples have to be as `distinct` leaves them, and have the same first `depth` bits.
 // allow(deep-input): the depth is at most a key's 63 bits.
 fn trie_of(samples: [Frozen<Node>], depth: Int) -> Frozen<Node> {

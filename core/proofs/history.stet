@@ -15,6 +15,12 @@ spec fn listed_by(node: Frozen<Node>?) -> [Replacement] {
   if node is some(present) { present.listed() } else { [] }
 }
 
+spec fn listed_in_bundles(bundles: [Bundle]) -> [Replacement] {
+  listed_in(bundles.map(bundle => bundle.node))
+}
+
+spec fn listed_by_bundle(bundle: Bundle?) -> [Replacement] { listed_by(bundle?.node) }
+
 // How many nodes it would have if none were shared.
 spec fn Node.extent(self) -> Int {
   claim result >= 1
