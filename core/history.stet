@@ -15,7 +15,7 @@
 // No proof can show that SHA-256 never gives two messages the same fingerprint. What's proved is
 // that a record can't be lost in any other way, since a merge that lost one could name the two.
 
-part history_limits, nodes, tries, bundles, proofs/history
+part history_limits, nodes, tries, bundles, pieces, proofs/history
 
 import sha256 { sha256_of }
 import ./census { Census }
@@ -194,7 +194,7 @@ pub fn History.records(self) -> List<Replacement> {
 }
 
 fn History.samples(self) -> (List<Frozen<Node>>, Met) {
-  pieces_of(present(@loose, @bundle?.node), Int.max_value())
+  pieces_of(present(@loose, @bundle?.node), :everything)
 }
 
 fn present<T: Owned + Copy>(one: T?, other: T?) -> List<T> {

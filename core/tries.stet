@@ -111,11 +111,12 @@ fn bucket_with_samples(
 // Merges neighbors first. Taking the tries one by one would be quadratic if they were large, and
 // each had one sample of its own.
 fn union_of_all(tries: [Frozen<Node>]) -> (Frozen<Node>, Met) {
+  require tries.size > 0
   decreases tries.size
 
   claim agree(result.0.listed(), listed_in(tries), result.1)
 
-  if tries.size <= 1 { return (trie_of(tries, 0), proof_only(none)) }
+  if tries.size == 1 { return (tries[0], proof_only(none)) }
   (early, met_early) = union_of_all(tries[..tries.size / 2])
   (late, met_late) = union_of_all(tries[tries.size / 2..])
   (all, met) = union(early, late, 0)

@@ -1,4 +1,10 @@
-// Why two nodes with the same fingerprint hold the same records, unless SHA-256 has a collision.
+// Why a history lists just the records that are due, unless SHA-256 has a collision.
+//
+// Two nodes with the same fingerprint hold the same records, since a node's message can be read
+// back in only one way. So either of them can be left out.
+//
+// The search that lists the records ends, since opening a node leaves less extent to search. And it
+// misses none, since each record can be followed down to a piece that the search left closed.
 
 part of history
 
@@ -122,6 +128,17 @@ spec fn collision_among(nodes: [Frozen<Node>]) -> Collision? {
     else if one.fingerprint == other.fingerprint { collision_between(one, other) } else { none }
 }
 
+spec fn collision_in(histories: [History]) -> Collision? {
+  claim if result is some(found) {
+    found.is_real()
+  } else {
+    every history in histories { history.collision is none }
+  }
+
+  last = histories.last() else return none
+  collision_in(histories[..histories.size - 1]) else last.collision
+}
+
 proof fn fingerprints_tell_records_apart(one: Node, other: Node) {
   require one.fingerprint == other.fingerprint
   decreases (one.extent(), 0)
@@ -164,87 +181,6 @@ proof fn members_read_back(a: [Frozen<Node>], b: [Frozen<Node>]) {
   }
 }
 
-proof fn repeats_add_no_records(nodes: [Frozen<Node>]) {
-  claim agree(
-    listed_in(nodes.deduped_by(node => node.fingerprint)),
-    listed_in(nodes),
-    collision_among(nodes),
-  )
-
-  if nodes.size > 0 { repeats_add_no_records(nodes[..nodes.size - 1]) }
-  if nodes.size > 1 and nodes[nodes.size - 2].fingerprint == nodes[nodes.size - 1].fingerprint {
-    fingerprints_tell_records_apart(nodes[nodes.size - 2], nodes[nodes.size - 1])
-    records_are_in_some_node(nodes[..nodes.size - 1])
-  }
-}
-
-// Whether each of `wanted` is like one of the nodes.
-spec fn covers(nodes: [Frozen<Node>], wanted: [Frozen<Node>]) -> Bool {
-  every one in wanted {
-    any node in nodes { node.is_like(one) }
-  }
-}
-
-// Whether a search that has seen these nodes has opened all of `done` that it should.
-spec fn has_opened(nodes: [Frozen<Node>], done: [Frozen<Node>], largest: Int) -> Bool {
-  every node in done {
-    if node.opens(largest) and node.content is :group(_, members) { covers(nodes, members) }
-  }
-}
-
-proof fn opening_leaves_less(before: [Frozen<Node>], after: [Frozen<Node>], at: Int) {
-  require 0 <= at < before.size <= after.size, identical(after[..before.size], before)
-  require extent_of(after[before.size..]) < before[at].extent()
-
-  claim extent_of(after[at + 1..]) < extent_of(before[at..])
-
-  prove identical(after[at + 1..], before[at + 1..] + after[before.size..])
-}
-
-// Once there's nothing left to open, each record is in a node that stayed closed. It can be
-// followed down through the members, since each has less extent than its group.
-proof fn pieces_have_every_record(
-  nodes: [Frozen<Node>],
-  largest: Int,
-  wanted: [Frozen<Node>],
-  record: Replacement,
-) {
-  require has_opened(nodes, nodes, largest), covers(nodes, wanted)
-  decreases extent_of(wanted)
-
-  claim if has_record(listed_in(wanted), record) {
-    any piece in nodes {
-      not piece.opens(largest) and has_record(piece.listed(), record)
-    }
-  }
-
-  if wanted.last() is some(last) {
-    pieces_have_every_record(nodes, largest, wanted[..wanted.size - 1], record)
-    prove every node in nodes {
-      if node.is_like(last) and has_record(node.listed(), record) {
-        any piece in nodes {
-          not piece.opens(largest) and has_record(piece.listed(), record)
-        }
-      }
-    } by {
-      if node.is_like(last) and node.opens(largest) and node.content is :group(_, members) {
-        pieces_have_every_record(nodes, largest, members, record)
-      }
-    }
-  }
-}
-
-spec fn collision_in(histories: [History]) -> Collision? {
-  claim if result is some(found) {
-    found.is_real()
-  } else {
-    every history in histories { history.collision is none }
-  }
-
-  last = histories.last() else return none
-  collision_in(histories[..histories.size - 1]) else last.collision
-}
-
 proof fn records_read_back(a: [Replacement], b: [Replacement], message: [u8]) {
   require spelled(a).is_prefix_of(message), spelled(b).is_prefix_of(message)
 
@@ -269,4 +205,74 @@ proof fn text_reads_back(a: Str, b: Str, message: [u8]) {
   require spelled_text(a).is_prefix_of(message), spelled_text(b).is_prefix_of(message)
 
   claim a == b
+}
+
+proof fn repeats_add_no_records(nodes: [Frozen<Node>]) {
+  claim agree(
+    listed_in(nodes.deduped_by(node => node.fingerprint)),
+    listed_in(nodes),
+    collision_among(nodes),
+  )
+
+  if nodes.size > 0 { repeats_add_no_records(nodes[..nodes.size - 1]) }
+  if nodes.size > 1 and nodes[nodes.size - 2].fingerprint == nodes[nodes.size - 1].fingerprint {
+    fingerprints_tell_records_apart(nodes[nodes.size - 2], nodes[nodes.size - 1])
+    records_are_in_some_node(nodes[..nodes.size - 1])
+  }
+}
+
+// Whether each of `wanted` is like one of the nodes.
+spec fn covers(nodes: [Frozen<Node>], wanted: [Frozen<Node>]) -> Bool {
+  every one in wanted {
+    any node in nodes { node.is_like(one) }
+  }
+}
+
+// Whether a search that has seen these nodes has opened all of `done` that it should.
+spec fn has_opened(nodes: [Frozen<Node>], done: [Frozen<Node>], opening: Opening) -> Bool {
+  every node in done {
+    if node.opens(opening) and node.content is :group(_, members) { covers(nodes, members) }
+  }
+}
+
+proof fn opening_leaves_less(before: [Frozen<Node>], after: [Frozen<Node>], at: Int) {
+  require 0 <= at < before.size <= after.size, identical(after[..before.size], before)
+  require extent_of(after[before.size..]) < before[at].extent()
+
+  claim extent_of(after[at + 1..]) < extent_of(before[at..])
+
+  prove identical(after[at + 1..], before[at + 1..] + after[before.size..])
+}
+
+// Once there's nothing left to open, each record is in a node that stayed closed. It can be
+// followed down through the members, since each has less extent than its group.
+proof fn pieces_have_every_record(
+  nodes: [Frozen<Node>],
+  opening: Opening,
+  wanted: [Frozen<Node>],
+  record: Replacement,
+) {
+  require has_opened(nodes, nodes, opening), covers(nodes, wanted)
+  decreases extent_of(wanted)
+
+  claim if has_record(listed_in(wanted), record) {
+    any piece in nodes {
+      not piece.opens(opening) and has_record(piece.listed(), record)
+    }
+  }
+
+  if wanted.last() is some(last) {
+    pieces_have_every_record(nodes, opening, wanted[..wanted.size - 1], record)
+    prove every node in nodes {
+      if node.is_like(last) and has_record(node.listed(), record) {
+        any piece in nodes {
+          not piece.opens(opening) and has_record(piece.listed(), record)
+        }
+      }
+    } by {
+      if node.is_like(last) and node.opens(opening) and node.content is :group(_, members) {
+        pieces_have_every_record(nodes, opening, members, record)
+      }
+    }
+  }
 }
