@@ -236,7 +236,7 @@ pub fn Composition.add(self, change: Composition) -> Composition fails Problem {
   }
 
   moved = @ratios.add(change.logs_for(@parts))
-  Composition { ..self, ratios: moved, history: @history.merged(change.history) }
+  Composition { ..self, ratios: moved, history: History.of_pair(@history, change.history) }
 }
 
 // Undoes `add`, exactly. `after.subtract(before)` is the change that leads from one to the other.
@@ -257,7 +257,7 @@ pub fn Composition.subtract(self, change: Composition) -> Composition fails Prob
   }
 
   moved = @ratios.subtract(change.logs_for(@parts))
-  Composition { ..self, ratios: moved, history: @history.merged(change.history) }
+  Composition { ..self, ratios: moved, history: History.of_pair(@history, change.history) }
 }
 
 // Raises each part to a power and rescales. A factor of 2 applies a change twice, 0.5 applies half
@@ -289,7 +289,7 @@ pub fn Composition.interpolate(self, end: Composition, fraction: F64) -> Composi
   }
 
   moved = @ratios.interpolate(end.logs_for(@parts), fraction)
-  Composition { ..self, ratios: moved, history: @history.merged(end.history) }
+  Composition { ..self, ratios: moved, history: History.of_pair(@history, end.history) }
 }
 
 // The Aitchison distance, which depends only on ratios. Applying the same change to both values
@@ -387,7 +387,7 @@ pub fn Composition.split(self, name: Str, pattern: Composition) -> Composition f
   Composition {
     parts: Parts(names[..position] + pieces + names[position + 1..]),
     ratios: @ratios.split(position, pattern.ratios),
-    history: @history.merged(pattern.history),
+    history: History.of_pair(@history, pattern.history),
   }
 }
 

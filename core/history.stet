@@ -1,19 +1,30 @@
 // The records of replaced zeros that a value carries, from every sample that it was computed from.
 //
 // A mean may stand on a great many samples, and then be subtracted from each of them, so results
-// have to share their records. They're kept in immutable tries, in which every node has a
-// fingerprint of its contents, and a merge skips what both sides have.
+// have to share their records. They're kept in immutable nodes, each of which has a fingerprint of
+// its contents (nodes.stet). This is how the nodes fit together:
 //
-// A merge still costs time and memory for each sample that only one side has. That's too much to
-// spend on every call when, say, each sample is moved from one group's mean to another's. So a
-// mean's trie is kept whole, as a bundle beside the others, until the records are listed.
+//   history = at most one loose trie, and at most one bundle
+//   trie    = a sample | a bucket of a few samples | a fork of two tries      (tries.stet)
+//   bundle  = a trie that's kept whole | a nest of other bundles              (bundles.stet)
 //
-// A loop could then pile up bundles of the same samples without end, so now and then a call has to
-// tidy them. Its operands can't remember that, so the call is slow however often it's repeated.
-// That's why no number of bundles or records sets it off, but only a long chain of wasteful calls.
+// A new sample is a loose trie, and a call on two values takes the union of their loose tries. That
+// skips what both have, but costs time and memory for each sample that only one has. It's too much
+// to spend on every call when, say, each sample is moved from one group's mean to another's. So
+// once a mean's samples fill more than a bucket, their trie is a bundle. A call only puts its
+// values' bundles into a nest, which takes no time for their samples, and leaves any repeats.
+//
+// A loop could then pile up bundles of the same samples without end. A call that leaves too many
+// repeats is wasteful (census.stet), and now and then one has to tidy them. Its operands can't
+// remember that, so the call is slow however often it's repeated. That's why no number of bundles
+// or records sets it off, but only a long chain of wasteful calls.
+//
+// Tidying and listing both take nodes apart, and find each different piece once (pieces.stet). For
+// listing the pieces are the samples, and for tidying they're samples and large tries. All of the
+// numbers that say what's few, large or long are in history_limits.stet.
 //
 // No proof can show that SHA-256 never gives two messages the same fingerprint. What's proved is
-// that a record can't be lost in any other way, since a merge that lost one could name the two.
+// that a record can't be lost in any other way, since a call that lost one could name the two.
 
 part history_limits, nodes, tries, bundles, pieces, proofs/history
 
@@ -31,14 +42,13 @@ pub Replacement is Shown {
   }
 }
 
-// A sample may be in several of the tries.
+// A sample may be both loose and in the bundle.
 pub type History {
-  // The trie that new samples are merged into.
   loose: Frozen<Node>?,
   bundle: Bundle?,
   // The records of every sample that went into this history, with repeats.
   pub readonly due: ProofOnly<List<Replacement>>,
-  // The first collision that a merge has run into. None has ever been found, by anyone.
+  // The first collision that a call has run into. None has ever been found, by anyone.
   pub readonly collision: ProofOnly<Collision?>,
 }
   claim agree(listed_by(@loose) + listed_by_bundle(@bundle), @due, @collision)
@@ -87,21 +97,22 @@ pub fn History.of_sample(amounts: [(Str, F64)], take records: List<Replacement>)
   }
 }
 
-pub fn History.merged(self, other: History) -> History {
-  claim identical(result.due, @due + other.due)
-  claim if result.collision is none { @collision is none and other.collision is none }
+// The history of a call on two values, such as `add`.
+pub fn History.of_pair(one: History, other: History) -> History {
+  claim identical(result.due, one.due + other.due)
+  claim if result.collision is none { one.collision is none and other.collision is none }
 
-  (loose, met_in_loose) = merged_loose(@loose, other.loose)
-  (bundle, met_in_bundles) = bundled(present(@bundle, other.bundle), :pair)
+  (loose, met_in_loose) = union_of_loose(one.loose, other.loose)
+  (bundle, met_in_bundles) = bundled(present(one.bundle, other.bundle), :pair)
   History {
     loose,
     bundle,
-    due: proof_only(@due + other.due),
-    collision: proof_only(@collision else other.collision else met_in_loose else met_in_bundles),
+    due: proof_only(one.due + other.due),
+    collision: proof_only(one.collision else other.collision else met_in_loose else met_in_bundles),
   }
 }
 
-fn merged_loose(one: Frozen<Node>?, other: Frozen<Node>?) -> (Frozen<Node>?, Met) {
+fn union_of_loose(one: Frozen<Node>?, other: Frozen<Node>?) -> (Frozen<Node>?, Met) {
   mine = one else return (other, proof_only(none))
   theirs = other else return (one, proof_only(none))
   (both, met) = union(mine, theirs, 0)

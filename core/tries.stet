@@ -1,6 +1,6 @@
 // A trie is a set of samples. It's one sample, a bucket of a few, or a fork, which at depth n
 // divides its samples by bit n of their keys. So a set has one form however it was built, and a
-// merge can skip what both sides have.
+// union can skip what both sides have.
 
 part of history
 
@@ -108,7 +108,7 @@ fn bucket_with_samples(
   (if has_grown { trie_of(all, depth) } else { bucket }, met)
 }
 
-// Merges neighbors first. Taking the tries one by one would be quadratic if they were large, and
+// Unites neighbors first. Taking the tries one by one would be quadratic if they were large, and
 // each had one sample of its own.
 fn union_of_all(tries: [Frozen<Node>]) -> (Frozen<Node>, Met) {
   require tries.size > 0
