@@ -106,8 +106,8 @@ fn whole_weights(weights: [F64]) -> List<Weight> fails Problem {
   claim if succeeds {
     every top, largest in weights {
       if weights.all(weight => weight <= largest) {
-        rounding.is_above_average(result[top], weights.size) and every at, weight in weights {
-          rounding.is_scaled_from(result[at], result[top], weight / largest)
+        is_above_average(result[top], weights.size) and every at, weight in weights {
+          is_scaled_from(result[at], result[top], weight / largest)
         }
       }
     }
@@ -144,7 +144,7 @@ fn whole_weights(weights: [F64]) -> List<Weight> fails Problem {
     if weights.all(weight => weight <= top) { identical(top, largest) }
   }
 
-  rounding.weights_of(relative)
+  weights_of(relative)
 }
 
 spec fn are_valid_weights(weights: [F64]) -> Bool {

@@ -13,8 +13,9 @@ import ./core/parts { Parts }
 import ./core/percent
 import ./core/problem
 import ./core/ratios { Log, Ratios }
-import ./core/rounding { Weight }
+import ./core/rounding
 import ./core/subtotals
+import ./core/weights { Weight, is_above_average, is_scaled_from, weights_of }
 import ./core/zeros
 
 pub type Problem = problem.Problem

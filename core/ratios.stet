@@ -7,7 +7,8 @@
 import math
 import ./fractions
 import ./problem { Problem }
-import ./rounding { FineWeight, Weight, fineness, heaviest, heaviest_fine }
+import ./rounding { FineWeight, fineness, heaviest_fine }
+import ./weights { Weight, heaviest, stands_for }
 
 // The log of a ratio of 2. One step of a log changes a ratio by 1.5e-16, much as a float's does.
 const doubling = 1 << 52
@@ -271,9 +272,7 @@ pub fn Ratios.fractions(self) -> List<F64> {
 // Returns whole numbers in the same proportions as the parts.
 pub fn Ratios.weights(self) -> List<FineWeight> {
   claim result.size == @logs.size and result.has(heaviest_fine)
-  claim every at, log in @logs {
-    rounding.stands_for(Weight(result[at] / fineness), ratio_of_log(log))
-  }
+  claim every at, log in @logs { stands_for(Weight(result[at] / fineness), ratio_of_log(log)) }
 
   claim every at, log in @logs {
     if log == 0 { result[at] == heaviest_fine }
@@ -351,7 +350,7 @@ pub proof fn weights_follow_shares(ratios: Ratios, largest: Size, at: Size) {
 
 proof fn weight_follows_share(weight: Weight, share: F64, largest: F64, size: F64) {
   require 0.0 <= share <= 1.0, 0.0 <= largest <= 1.0, 0.0 <= size <= 1.0
-  require rounding.stands_for(weight, size), fractions.is_in_proportion(share, largest, size)
+  require stands_for(weight, size), fractions.is_in_proportion(share, largest, size)
 
   claim (F64(weight) / F64(heaviest) * largest - share).abs() <= 2e-18 + share * 4e-15
 }
