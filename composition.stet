@@ -121,17 +121,21 @@ pub fn Composition.round(self, total: Int) -> List<(Text, Int)> fails Problem {
     every at, (name, count) in result {
       name == @parts.name_at(at)
         and count >= 0
-        and rounding.is_near_quota(count, @ratios.weights(), at, total)
-        and rounding.keeps_whole_quota(count, @ratios.weights(), at, total)
+        and rounding.is_near_quota(count, @ratios.portions(), at, total)
+        and rounding.keeps_whole_quota(count, @ratios.portions(), at, total)
     }
   }
 
   claim if succeeds {
-    rounding.follows_largest_remainders(result.map(((_, count)) => count), @ratios.weights(), total)
+    rounding.follows_largest_remainders(
+      result.map(((_, count)) => count),
+      @ratios.portions(),
+      total,
+    )
   }
 
   if total < 0 { fail :negative_total }
-  counts = rounding.apportion(@ratios.weights(), @ratios.logs, total)
+  counts = rounding.apportion(@ratios.portions(), @ratios.logs, total)
   List.filled_by(counts.size, at => (Text(@parts.name_at(at)), counts[at]))
 }
 
@@ -145,12 +149,12 @@ pub fn Composition.round_at_least_one(self, total: Int) -> List<(Text, Int)> fai
   }
 
   claim if succeeds {
-    rounding.shows_every_part(result.map(((_, count)) => count), @ratios.weights(), total)
+    rounding.shows_every_part(result.map(((_, count)) => count), @ratios.portions(), total)
   }
 
   // It's only refused if there's no such answer.
-  claim if fails and @ratios.weights() returns weights {
-    every counts: List<Int> { not rounding.shows_every_part(counts, weights, total) }
+  claim if fails and @ratios.portions() returns portions {
+    every counts: List<Int> { not rounding.shows_every_part(counts, portions, total) }
   }
 
   claim if @round(total) returns plain and plain.all(((_, count)) => count != 0) {
@@ -161,16 +165,16 @@ pub fn Composition.round_at_least_one(self, total: Int) -> List<(Text, Int)> fai
     rounding.takes_from_highest(
       result.map(((_, count)) => count),
       plain.map(((_, count)) => count),
-      @ratios.weights(),
+      @ratios.portions(),
       total,
     )
   }
 
   if total < 0 { fail :negative_total }
   if total < @parts.size() { fail :fewer_units_than_parts(@parts.size()) }
-  weights = @ratios.weights()
-  plain = rounding.apportion(weights, @ratios.logs, total)
-  counts = rounding.raise_zeros(plain, weights, @ratios.logs, total) else fail :no_units_to_spare
+  portions = @ratios.portions()
+  plain = rounding.apportion(portions, @ratios.logs, total)
+  counts = rounding.raise_zeros(plain, portions, @ratios.logs, total) else fail :no_units_to_spare
   List.filled_by(counts.size, at => (Text(@parts.name_at(at)), counts[at]))
 }
 
@@ -183,7 +187,7 @@ pub fn Composition.subtotals(self, grouping: Grouping, total: Int) -> List<Row> 
   }
 
   claim if succeeds {
-    tree_of(grouping, @parts).is_shown_by(result, @ratios.weights(), total)
+    tree_of(grouping, @parts).is_shown_by(result, @ratios.portions(), total)
   }
 
   if total < 0 { fail :negative_total }

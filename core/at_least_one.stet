@@ -9,27 +9,27 @@ const share_precision = 500_000_000_000_000
 // Raises each 0 in `plain`, which is what `apportion` gave, to 1. Each of those units comes from
 // the part that's then furthest above its quota. No part goes below 1, or more than a unit below
 // its quota, and this returns none if that leaves too few units.
-pub fn raise_zeros(plain: [Int], weights: [FineWeight], logs: [Log], total: Int) -> List<Int>? {
-  require total >= 0, weights.has(heaviest_fine), logs.size == weights.size
-  proved require plain.size == weights.size, plain.sum() == total
+pub fn raise_zeros(plain: [Int], portions: [Portion], logs: [Log], total: Int) -> List<Int>? {
+  require total >= 0, portions.has(largest_portion), logs.size == portions.size
+  proved require plain.size == portions.size, plain.sum() == total
   proved require every at, count in plain {
-    count >= 0 and is_near_quota(count, weights, at, total)
+    count >= 0 and is_near_quota(count, portions, at, total)
   }
 
-  proved require follows_largest_remainders(plain, weights, total)
+  proved require follows_largest_remainders(plain, portions, total)
 
   claim if result is some(counts) {
-    shows_every_part(counts, weights, total) and takes_from_highest(counts, plain, weights, total)
+    shows_every_part(counts, portions, total) and takes_from_highest(counts, plain, portions, total)
   }
 
   claim if result is none {
-    every other: List<Int> { not shows_every_part(other, weights, total) }
+    every other: List<Int> { not shows_every_part(other, portions, total) }
   }
 
   claim if not plain.has(0) { result is some(counts) and counts == plain }
 
-  whole = sum_of(weights)
-  least = weights.map(weight => least_count(total, weight, whole))
+  whole = sum_of(portions)
+  least = portions.map(portion => least_count(total, portion, whole))
   var counts = plain.map(count => max(count, 1)), owed = plain.count(count => count == 0)
   var givers = List.filled_by(plain.size, at => at)
   spec var rounds = 0
@@ -48,17 +48,17 @@ pub fn raise_zeros(plain: [Int], weights: [FineWeight], logs: [Log], total: Int)
       count == least[at] or givers.has(at) and count == plain[at] - rounds
     }
 
-    invariant gave_in_turn(counts, plain, least, weights, total)
+    invariant gave_in_turn(counts, plain, least, portions, total)
 
     givers.retain(at => counts[at] > least[at])
     if givers.is_empty() {
-      proof nothing_is_lower(counts, weights, total)
+      proof nothing_is_lower(counts, portions, total)
       return none
     }
 
     // They've all given the same number of units, so their plain numbers put them in order.
     if owed < givers.size {
-      givers = first_to_give(owed, givers, plain, weights, logs, total)
+      givers = first_to_give(owed, givers, plain, portions, logs, total)
     }
 
     take_one_from_each(edit counts, givers)
@@ -66,7 +66,7 @@ pub fn raise_zeros(plain: [Int], weights: [FineWeight], logs: [Log], total: Int)
     spec rounds += 1
   }
 
-  proof turns_take_from_highest(counts, plain, least, weights, total)
+  proof turns_take_from_highest(counts, plain, least, portions, total)
   counts
 }
 
@@ -75,7 +75,7 @@ fn first_to_give(
   count: Int,
   givers: [Int],
   plain: [Int],
-  weights: [FineWeight],
+  portions: [Portion],
   logs: [Log],
   total: Int,
 ) -> List<Int> {
@@ -87,14 +87,14 @@ fn first_to_give(
   claim every giver in result {
     every keeper in givers {
       result.has(keeper)
-        or excess(plain[keeper], weights, keeper, total)
-            - excess(plain[giver], weights, giver, total)
-          <= weights.sum() / 1_000_000_000
+        or excess(plain[keeper], portions, keeper, total)
+            - excess(plain[giver], portions, giver, total)
+          <= portions.sum() / 1_000_000_000
     }
   }
 
-  whole = sum_of(weights)
-  remainders = givers.map(at => shortfall(plain[at], total, weights[at], whole))
+  whole = sum_of(portions)
+  remainders = givers.map(at => shortfall(plain[at], total, portions[at], whole))
   keepers = givers.size - count
   order = ranking(remainders, givers.map(at => Int(logs[at])), keepers, whole)
   order[keepers..].map(place => givers[place])
@@ -112,33 +112,33 @@ fn take_one_from_each(edit counts: [Int], givers: [Int]) {
 }
 
 // Returns the lowest number that a part may be shown as.
-fn least_count(total: Int, weight: i128, whole: i128) -> Int {
-  claim is_least(result, weight, total, whole)
+fn least_count(total: Int, portion: i128, whole: i128) -> Int {
+  claim is_least(result, portion, total, whole)
 
-  (count, remainder) = quota(total, weight - weight / share_precision, whole)
+  (count, remainder) = quota(total, portion - portion / share_precision, whole)
   max(if remainder == 0 { count - 1 } else { count }, 1)
 }
 
 // Returns how far `count` is below its quota, where one unit is `whole`.
-fn shortfall(count: Int, total: Int, weight: i128, whole: i128) -> i128 {
-  claim result == total * weight - count * whole
+fn shortfall(count: Int, total: Int, portion: i128, whole: i128) -> i128 {
+  claim result == total * portion - count * whole
 
-  (rounded_down, remainder) = quota(total, weight, whole)
+  (rounded_down, remainder) = quota(total, portion, whole)
   (rounded_down - count) * whole + remainder
 }
 
-// Whether `count` is at most one unit below the quota `total * weight / whole`, once 2 parts in
-// 10^15 are taken off the weight.
-pub spec fn is_high_enough(count: Int, weight: Int, total: Int, whole: Int) -> Bool {
-  (count + 1) * whole >= total * (weight - weight * 2 / 1_000_000_000_000_000)
+// Whether `count` is at most one unit below the quota `total * portion / whole`, once 2 parts in
+// 10^15 are taken off the portion.
+pub spec fn is_high_enough(count: Int, portion: Int, total: Int, whole: Int) -> Bool {
+  (count + 1) * whole >= total * (portion - portion * 2 / 1_000_000_000_000_000)
 }
 
 // Whether the counts add up to the total, and each is at least 1 and within a unit of its quota.
-pub spec fn shows_every_part(counts: [Int], weights: [FineWeight], total: Int) -> Bool {
-  counts.size == weights.size and counts.sum() == total and every at, count in counts {
+pub spec fn shows_every_part(counts: [Int], portions: [Portion], total: Int) -> Bool {
+  counts.size == portions.size and counts.sum() == total and every at, count in counts {
     count >= 1
-      and is_high_enough(count, weights[at], total, weights.sum())
-      and excess(count, weights, at, total) <= weights.sum()
+      and is_high_enough(count, portions[at], total, portions.sum())
+      and excess(count, portions, at, total) <= portions.sum()
   }
 }
 
@@ -147,14 +147,14 @@ pub spec fn shows_every_part(counts: [Int], weights: [FineWeight], total: Int) -
 pub spec fn takes_from_highest(
   counts: [Int],
   plain: [Int],
-  weights: [FineWeight],
+  portions: [Portion],
   total: Int,
 ) -> Bool {
-  unit = weights.sum()
-  counts.size == plain.size and counts.size == weights.size and every i, giver in counts {
+  unit = portions.sum()
+  counts.size == plain.size and counts.size == portions.size and every i, giver in counts {
     giver <= max(plain[i], 1) and every j, keeper in counts {
-      if giver < plain[i] and keeper >= 2 and is_high_enough(keeper - 1, weights[j], total, unit) {
-        excess(keeper, weights, j, total) - excess(giver + 1, weights, i, total)
+      if giver < plain[i] and keeper >= 2 and is_high_enough(keeper - 1, portions[j], total, unit) {
+        excess(keeper, portions, j, total) - excess(giver + 1, portions, i, total)
           <= unit / 1_000_000_000
       }
     }

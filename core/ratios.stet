@@ -7,8 +7,8 @@
 import math
 import ./fractions
 import ./problem { Problem }
-import ./rounding { FineWeight, fineness, heaviest_fine }
-import ./weights { Weight, heaviest, stands_for }
+import ./rounding { Portion, largest_portion }
+import ./weights { Weight }
 
 // The log of a ratio of 2. One step of a log changes a ratio by 1.5e-16, much as a float's does.
 const doubling = 1 << 52
@@ -270,15 +270,15 @@ pub fn Ratios.fractions(self) -> List<F64> {
 }
 
 // Returns whole numbers in the same proportions as the parts.
-pub fn Ratios.weights(self) -> List<FineWeight> {
-  claim result.size == @logs.size and result.has(heaviest_fine)
-  claim every at, log in @logs { stands_for(Weight(result[at] / fineness), ratio_of_log(log)) }
+pub fn Ratios.portions(self) -> List<Portion> {
+  claim result.size == @logs.size and result.has(largest_portion)
+  claim every at, log in @logs { rounding.stands_for(result[at], ratio_of_log(log)) }
 
   claim every at, log in @logs {
-    if log == 0 { result[at] == heaviest_fine }
+    if log == 0 { result[at] == largest_portion }
   }
 
-  @logs.map(log => rounding.fine_weight_of(ratio_of_log(log)))
+  @logs.map(log => rounding.portion_of(ratio_of_log(log)))
 }
 
 // Returns the log of several parts' sum. For just one part, that's exactly its own log.
@@ -326,31 +326,26 @@ pub spec fn power_of_two(power: Int) -> F64 {
   F64.from_bits(u64((power + 1023) * (1 << 52)))
 }
 
-// The weights that are rounded are the shares that a user reads, scaled so the largest is 2^92.
-pub proof fn weights_follow_shares(ratios: Ratios, largest: Size, at: Size) {
+// The portions that are rounded are the shares that a user reads, scaled so the largest is 2^92.
+pub proof fn portions_follow_shares(ratios: Ratios, largest: Size, at: Size) {
   require largest < ratios.logs.size,
     at < ratios.logs.size,
     ratios.logs.size <= fractions.most_parts
   require ratios.logs[largest] == 0
 
-  claim if ratios.fractions() returns shares and ratios.weights() returns weights {
-    (F64(Weight(weights[at] / fineness)) / F64(heaviest) * shares[largest] - shares[at]).abs()
+  claim if ratios.fractions() returns shares and ratios.portions() returns portions {
+    (rounding.fraction_of(portions[at]) * shares[largest] - shares[at]).abs()
       <= 2e-18 + shares[at] * 4e-15
   }
 
-  if ratios.fractions() returns shares and ratios.weights() returns weights {
-    weight_follows_share(
-      Weight(weights[at] / fineness),
-      shares[at],
-      shares[largest],
-      ratio_of_log(ratios.logs[at]),
-    )
+  if ratios.fractions() returns shares and ratios.portions() returns portions {
+    portion_follows_share(portions[at], shares[at], shares[largest], ratio_of_log(ratios.logs[at]))
   }
 }
 
-proof fn weight_follows_share(weight: Weight, share: F64, largest: F64, size: F64) {
+proof fn portion_follows_share(portion: Portion, share: F64, largest: F64, size: F64) {
   require 0.0 <= share <= 1.0, 0.0 <= largest <= 1.0, 0.0 <= size <= 1.0
-  require stands_for(weight, size), fractions.is_in_proportion(share, largest, size)
+  require rounding.stands_for(portion, size), fractions.is_in_proportion(share, largest, size)
 
-  claim (F64(weight) / F64(heaviest) * largest - share).abs() <= 2e-18 + share * 4e-15
+  claim (rounding.fraction_of(portion) * largest - share).abs() <= 2e-18 + share * 4e-15
 }

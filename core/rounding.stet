@@ -5,15 +5,17 @@ part at_least_one, proofs/at_least_one, proofs/rounding
 import sorted
 import ./fractions
 import ./ratios { Log }
-import ./weights { Weight, heaviest, stands_for, weight_of }
 
-// Rounding uses weights with 30 more bits, since what's cut off each weight adds up. With these, a
-// group of 100,000 tiny parts loses less than a thousandth of a unit, whatever the total.
-pub const fineness = 1 << 30
+// A portion has 92 bits, since what's cut off each one adds up. With these, a group of 100,000 tiny
+// parts loses less than a thousandth of a unit, whatever the total. A proof can't follow a float to
+// an i128 or back, so the 62 high bits and the 30 low bits are converted apart.
+const high_scale = 1 << 62
+const low_scale = 1 << 30
 
-pub const heaviest_fine = i128(heaviest) * fineness
+pub const largest_portion = i128(high_scale) * low_scale
 
-pub type FineWeight = i128 where 0 <= it <= heaviest_fine
+// A part's size as a whole number, so that quotas can be worked out exactly.
+pub type Portion = i128 where 0 <= it <= largest_portion
 
 // Remainders this close tie: half a billionth of a unit. Otherwise a tie, as between 12.5 and 37.5,
 // would be settled by the rounding error in the shares' last digits.
@@ -23,72 +25,73 @@ const margins_in_a_unit = 2_000_000_000
 // is the larger of two equal parts that were worked out in different ways.
 const size_margin = Int(1e-12 / ratios.natural_log_of_step)
 
-pub fn fine_weight_of(fraction: F64) -> FineWeight {
+// Returns the portion of a part that's this fraction of the largest.
+pub fn portion_of(fraction: F64) -> Portion {
   require 0.0 <= fraction <= 1.0
 
-  claim stands_for(Weight(result / fineness), fraction)
-  claim if fraction == 1.0 { result == heaviest_fine }
+  claim stands_for(result, fraction)
+  claim if fraction == 1.0 { result == largest_portion }
 
-  scaled = fraction * F64(heaviest)
-  low_bits = ((scaled - scaled.trunc()) * F64(fineness)).to_int(0, fineness - 1)
+  scaled = fraction * F64(high_scale)
+  low_bits = ((scaled - scaled.trunc()) * F64(low_scale)).to_int(0, low_scale - 1)
     else panic("it's less than 1")
-  i128(weight_of(fraction)) * fineness + low_bits
+  i128(Int(scaled)) * low_scale + low_bits
 }
 
-// Splits `total` in proportion to the weights.
-pub fn apportion(weights: [FineWeight], logs: [Log], total: Int) -> List<Int> {
-  require total >= 0, weights.has(heaviest_fine), logs.size == weights.size
+// Splits `total` in proportion to the portions.
+pub fn apportion(portions: [Portion], logs: [Log], total: Int) -> List<Int> {
+  require total >= 0, portions.has(largest_portion), logs.size == portions.size
 
-  claim result.size == weights.size and result.sum() == total
-  claim every at, count in result { count >= 0 and is_near_quota(count, weights, at, total) }
-  claim follows_largest_remainders(result, weights, total)
-  claim every at, count in result { keeps_whole_quota(count, weights, at, total) }
+  claim result.size == portions.size and result.sum() == total
+  claim every at, count in result { count >= 0 and is_near_quota(count, portions, at, total) }
+  claim follows_largest_remainders(result, portions, total)
+  claim every at, count in result { keeps_whole_quota(count, portions, at, total) }
 
-  counts = hand_out(total, weights, logs, total, sum_of(weights))
-  prove every at, count in counts { keeps_whole_quota(count, weights, at, total) } by {
-    whole_quotas_stay(counts, weights, at, total)
+  counts = hand_out(total, portions, logs, total, sum_of(portions))
+  prove every at, count in counts { keeps_whole_quota(count, portions, at, total) } by {
+    whole_quotas_stay(counts, portions, at, total)
   }
 
   counts
 }
 
-fn sum_of(weights: [FineWeight]) -> i128 {
-  claim result == weights.sum()
+fn sum_of(portions: [Portion]) -> i128 {
+  claim result == portions.sum()
 
   var whole = i128(0)
-  for weight in weights { whole += weight }
+  for portion in portions { whole += portion }
 
   whole
 }
 
-// Hands out `units` to some members of a whole, whose quotas are `total * weight / whole`. The
+// Hands out `units` to some members of a whole, whose quotas are `total * portion / whole`. The
 // units have to be their joint quota, rounded up or down.
 //
 // Each quota is rounded down, and the units that are left go to the largest remainders. A tie goes
 // to the larger member, and then the earlier. The logs say which is the larger, since two tiny
-// members can differ and have the same weight.
-pub fn hand_out(units: Int, weights: [i128], logs: [Int], total: Int, whole: i128) -> List<Int> {
-  require total >= 0, whole > 0, weights.size > 0, logs.size == weights.size
-  proved require every weight in weights { 0 <= weight <= whole }
-  proved require is_rounded_quota(units, weights.sum(), total, whole)
+// members can differ and have the same portion.
+pub fn hand_out(units: Int, portions: [i128], logs: [Int], total: Int, whole: i128) -> List<Int> {
+  require total >= 0, whole > 0, portions.size > 0, logs.size == portions.size
+  proved require every portion in portions { 0 <= portion <= whole }
+  proved require is_rounded_quota(units, portions.sum(), total, whole)
 
-  claim result.size == weights.size and result.sum() == units
-  claim every at, count in result { is_rounded_quota(count, weights[at], total, whole) }
+  claim result.size == portions.size and result.sum() == units
+  claim every at, count in result { is_rounded_quota(count, portions[at], total, whole) }
   claim every i, giver in result {
     every j, taker in result {
-      (giver * whole - total * weights[i]) - (taker * whole - total * weights[j])
+      (giver * whole - total * portions[i]) - (taker * whole - total * portions[j])
         <= whole + whole / 1_000_000_000
     }
   }
 
   var counts = List<Int>(), remainders = List<i128>(), left = units
-  for at, weight in weights {
+  for at, portion in portions {
     invariant counts.size == at and remainders.size == at and left == units - counts.sum()
-    invariant 0 <= total * weights[..at].sum() - counts.sum() * whole <= at * (whole - 1)
-    invariant every i, count in counts { 0 <= total * weights[i] - count * whole < whole }
-    invariant every i, count in counts { remainders[i] == total * weights[i] - count * whole }
+    invariant 0 <= total * portions[..at].sum() - counts.sum() * whole <= at * (whole - 1)
+    invariant every i, count in counts { 0 <= total * portions[i] - count * whole < whole }
+    invariant every i, count in counts { remainders[i] == total * portions[i] - count * whole }
 
-    (count, remainder) = quota(total, weight, whole)
+    (count, remainder) = quota(total, portion, whole)
     counts.push(count)
     remainders.push(remainder)
     left -= count
@@ -168,45 +171,53 @@ fn sizes_tied_at_cutoff(logs: [Int], priorities: [i128], spare_units: Int) -> Li
   logs.map(log => if (log - cutoff).abs() <= size_margin { cutoff } else { log })
 }
 
-// Divides `total * weight` by `whole`. If that product doesn't fit in an i128, this is long
+// Divides `total * portion` by `whole`. If that product doesn't fit in an i128, this is long
 // division, with digits that are as large as will fit.
 // allow(deep-input): each call takes at least two bits off the total.
-fn quota(total: Int, weight: i128, whole: i128) -> (Int, i128) {
-  require total >= 0, 0 <= weight <= whole, 0 < whole <= fractions.most_parts * heaviest_fine
+fn quota(total: Int, portion: i128, whole: i128) -> (Int, i128) {
+  require total >= 0, 0 <= portion <= whole, 0 < whole <= fractions.most_parts * largest_portion
   decreases total
 
   claim terminates
-  claim result.0 * whole + result.1 == total * weight and 0 <= result.1 < whole
+  claim result.0 * whole + result.1 == total * portion and 0 <= result.1 < whole
 
-  if weight.checked_mul(total) is some(product) { return (Int(product / whole), product % whole) }
+  if portion.checked_mul(total) is some(product) { return (Int(product / whole), product % whole) }
   base = (i128(1) << 126) / whole
-  (high, carry) = quota(Int(total / base), weight, whole)
-  low = carry * base + total % base * weight
+  (high, carry) = quota(Int(total / base), portion, whole)
+  low = carry * base + total % base * portion
   (Int(high * base + low / whole), low % whole)
 }
 
-// Whether `count` is the quota `total * weight / whole` rounded down, or one more than that.
-pub spec fn is_rounded_quota(count: Int, weight: Int, total: Int, whole: Int) -> Bool {
-  (count - 1) * whole <= total * weight < (count + 1) * whole
+// Whether `count` is the quota `total * portion / whole` rounded down, or one more than that.
+pub spec fn is_rounded_quota(count: Int, portion: Int, total: Int, whole: Int) -> Bool {
+  (count - 1) * whole <= total * portion < (count + 1) * whole
 }
 
-// Whether `count` is within one unit of the exact share of `total` that a weight stands for.
-pub spec fn is_near_quota(count: Int, weights: [FineWeight], at: Int, total: Int) -> Bool {
-  whole = weights.sum()
-  (count - 1) * whole <= total * (weights.get(at) else 0) <= (count + 1) * whole
+// Whether `count` is within one unit of the exact share of `total` that a portion stands for.
+pub spec fn is_near_quota(count: Int, portions: [Portion], at: Int, total: Int) -> Bool {
+  whole = portions.sum()
+  (count - 1) * whole <= total * (portions.get(at) else 0) <= (count + 1) * whole
 }
 
-// How far `count` is above its quota, where one unit is `weights.sum()`.
-pub spec fn excess(count: Int, weights: [FineWeight], at: Int, total: Int) -> Int {
-  count * weights.sum() - total * (weights.get(at) else 0)
+// The fraction of the largest that a portion is, by its high bits.
+pub spec fn fraction_of(portion: Portion) -> F64 { F64(Int(portion / low_scale)) / F64(high_scale) }
+
+// Whether a portion is this fraction of the largest, to within 1e-18 and a float's precision.
+pub spec fn stands_for(portion: Portion, fraction: F64) -> Bool {
+  (fraction_of(portion) - fraction).abs() <= 1e-18 + fraction * 1e-15
+}
+
+// How far `count` is above its quota, where one unit is `portions.sum()`.
+pub spec fn excess(count: Int, portions: [Portion], at: Int, total: Int) -> Int {
+  count * portions.sum() - total * (portions.get(at) else 0)
 }
 
 // Whether no unit would be better given to another part, by more than a billionth of a unit.
-pub spec fn follows_largest_remainders(counts: [Int], weights: [FineWeight], total: Int) -> Bool {
-  unit = weights.sum()
+pub spec fn follows_largest_remainders(counts: [Int], portions: [Portion], total: Int) -> Bool {
+  unit = portions.sum()
   every i, giver in counts {
     every j, taker in counts {
-      excess(giver, weights, i, total) - excess(taker, weights, j, total)
+      excess(giver, portions, i, total) - excess(taker, portions, j, total)
         <= unit + unit / 1_000_000_000
     }
   }
@@ -214,8 +225,8 @@ pub spec fn follows_largest_remainders(counts: [Int], weights: [FineWeight], tot
 
 // Whether `count` is at most 1 - 1/n of a unit from its quota, give or take that billionth, where
 // there are n parts. So among five parts, any quota from 19.81 to 20.19 is shown as 20.
-pub spec fn keeps_whole_quota(count: Int, weights: [FineWeight], at: Int, total: Int) -> Bool {
-  unit = weights.sum()
-  limit = (weights.size - 1) * (unit + unit / 1_000_000_000)
-  -limit <= weights.size * excess(count, weights, at, total) <= limit
+pub spec fn keeps_whole_quota(count: Int, portions: [Portion], at: Int, total: Int) -> Bool {
+  unit = portions.sum()
+  limit = (portions.size - 1) * (unit + unit / 1_000_000_000)
+  -limit <= portions.size * excess(count, portions, at, total) <= limit
 }

@@ -4,7 +4,7 @@ part proofs/subtotals
 
 import math
 import ./ratios { Log, Ratios }
-import ./rounding { FineWeight, is_rounded_quota }
+import ./rounding { Portion, is_rounded_quota }
 
 // A line of subtotals. The depth is 0 for an outermost group or a lone part.
 pub data Row { name: Text, depth: Int, is_group: Bool, units: Int }
@@ -19,12 +19,12 @@ pub type Tree {
   claim @names.size == @holders.size and are_holders(@holders, @first_part)
 
 // What rounding needs to know of each node.
-type Nodes { weights: List<i128>, logs: List<Int>, members: List<List<Size>> }
-  claim @weights.size > 0 and @members.size <= @weights.size and @weights[0] > 0
-  claim every weight in @weights { 0 <= weight <= @weights[0] }
+type Nodes { portions: List<i128>, logs: List<Int>, members: List<List<Size>> }
+  claim @portions.size > 0 and @members.size <= @portions.size and @portions[0] > 0
+  claim every portion in @portions { 0 <= portion <= @portions[0] }
   claim every group, members in @members {
-    members.all(node => 0 < node < @weights.size)
-      and members.sum(node => @weights.get(node) else 0) == @weights[group]
+    members.all(node => 0 < node < @portions.size)
+      and members.sum(node => @portions.get(node) else 0) == @portions[group]
   }
 
 // A node with its depth and its number.
@@ -54,27 +54,27 @@ pub spec fn Tree.members_from(self, first: Int, group: Int) -> [Int] {
 
 pub spec fn Tree.members_of(self, group: Int) -> [Int] { @members_from(group + 1, group) }
 
-// A part has its own weight, and a group has the sum of its members'.
-pub spec fn Tree.weight_of(self, node: Int, parts: [FineWeight]) -> Int {
+// A part has its own portion, and a group has the sum of its members'.
+pub spec fn Tree.portion_of(self, node: Int, parts: [Portion]) -> Int {
   if node < @first_part {
-    @weight_from(node + 1, node, parts)
+    @portion_from(node + 1, node, parts)
   } else {
     parts.get(node - @first_part) else 0
   }
 }
 
-// The weight of a group's members, from one node on.
-spec fn Tree.weight_from(self, first: Int, group: Int, parts: [FineWeight]) -> Int {
+// The portion of a group's members, from one node on.
+spec fn Tree.portion_from(self, first: Int, group: Int, parts: [Portion]) -> Int {
   decreases @holders.size - first
 
   holder = @holders.get(first) else return 0
   own = if first < @first_part {
-    @weight_from(first + 1, first, parts)
+    @portion_from(first + 1, first, parts)
   } else {
     parts.get(first - @first_part) else 0
   }
 
-  (if holder == group { own } else { 0 }) + @weight_from(first + 1, group, parts)
+  (if holder == group { own } else { 0 }) + @portion_from(first + 1, group, parts)
 }
 
 // Whether there's one row for each of a group's members, and no other.
@@ -86,15 +86,15 @@ pub spec fn Tree.has_members(self, group: Int, rows: [Row]) -> Bool {
 }
 
 // Whether a row is this node's, with a number that's within a unit of its quota.
-pub spec fn Tree.is_row_of(self, node: Int, row: Row, parts: [FineWeight], total: Int) -> Bool {
+pub spec fn Tree.is_row_of(self, node: Int, row: Row, parts: [Portion], total: Int) -> Bool {
   @names.get(node) == row.name
     and row.is_group == (node < @first_part)
-    and is_rounded_quota(row.units, @weight_of(node, parts), total, parts.sum())
+    and is_rounded_quota(row.units, @portion_of(node, parts), total, parts.sum())
 }
 
 // Whether the outermost rows are the whole's members, each row is some node's, and a group's row is
 // followed by those of its members.
-pub spec fn Tree.is_shown_by(self, rows: [Row], parts: [FineWeight], total: Int) -> Bool {
+pub spec fn Tree.is_shown_by(self, rows: [Row], parts: [Portion], total: Int) -> Bool {
   @has_members(0, rows_at(0, rows)) and every at, row in rows {
     any node in 1..@holders.size {
       @is_row_of(node, row, parts, total)
@@ -123,20 +123,20 @@ pub fn Tree.rows(self, parts: Ratios, total: Int) -> List<Row> {
   require total >= 0, @first_part + parts.logs.size == @holders.size
 
   claim add_up(result, total) and every row in result { row.units >= 0 }
-  claim @is_shown_by(result, parts.weights(), total)
+  claim @is_shown_by(result, parts.portions(), total)
 
-  part_weights = parts.weights()
-  (weights, members) = (@weights(part_weights), @members())
+  part_portions = parts.portions()
+  (portions, members) = (@portions(part_portions), @members())
   prove every group, list in members {
-    list.sum(node => weights.get(node) else 0) == weights[group]
+    list.sum(node => portions.get(node) else 0) == portions[group]
   } by {
-    members_have_its_weight(self, part_weights, weights, group, list)
+    members_have_its_portion(self, part_portions, portions, group, list)
   }
 
-  nodes = Nodes { weights, logs: @logs(parts.logs), members }
+  nodes = Nodes { portions, logs: @logs(parts.logs), members }
   entries = nodes.entries(total)
   rows = entries[1..].map(entry => @row_of(entry))
-  proof entries_make_rows(self, part_weights, nodes, entries, rows, total)
+  proof entries_make_rows(self, part_portions, nodes, entries, rows, total)
   rows
 }
 
@@ -204,8 +204,8 @@ fn Nodes.entries_within(self, group: Entry, total: Int) -> List<Entry> {
   }
 
   members = @members[group.node]
-  (weights, logs) = (members.map(node => @weights[node]), members.map(node => @logs[node]))
-  counts = rounding.hand_out(group.units, weights, logs, total, @weights[0])
+  (portions, logs) = (members.map(node => @portions[node]), members.map(node => @logs[node]))
+  counts = rounding.hand_out(group.units, portions, logs, total, @portions[0])
   List.filled_by(members.size, at => Entry {
     node: members[at],
     depth: group.depth + 1,
@@ -213,29 +213,29 @@ fn Nodes.entries_within(self, group: Entry, total: Int) -> List<Entry> {
   })
 }
 
-// A group's weight is exactly the sum of its members', so their quotas add up to its own.
-fn Tree.weights(self, parts: [FineWeight]) -> List<i128> {
+// A group's portion is exactly the sum of its members', so their quotas add up to its own.
+fn Tree.portions(self, parts: [Portion]) -> List<i128> {
   proved require @first_part + parts.size == @holders.size
 
   claim result.size == @holders.size and result[0] == parts.sum()
-  claim every node, weight in result {
-    weight == @weight_of(node, parts) and 0 <= weight <= result[0]
+  claim every node, portion in result {
+    portion == @portion_of(node, parts) and 0 <= portion <= result[0]
   }
 
-  var weights = List.filled(@first_part, i128(0)) + parts.map(weight => i128(weight))
+  var portions = List.filled(@first_part, i128(0)) + parts.map(portion => i128(portion))
   for node in reverse 1..@holders.size {
-    invariant weights.size == @holders.size and weights[..node].sum() == parts.sum()
-    invariant every weight in weights { 0 <= weight }
-    invariant every done in node..weights.size { weights[done] <= parts.sum() }
-    invariant every at in @first_part..weights.size { weights[at] == parts[at - @first_part] }
+    invariant portions.size == @holders.size and portions[..node].sum() == parts.sum()
+    invariant every portion in portions { 0 <= portion }
+    invariant every done in node..portions.size { portions[done] <= parts.sum() }
+    invariant every at in @first_part..portions.size { portions[at] == parts[at - @first_part] }
     invariant every group in 0..@first_part {
-      weights[group] == @weight_from(max(node, group + 1), group, parts)
+      portions[group] == @portion_from(max(node, group + 1), group, parts)
     }
 
-    weights[@holders[node]] += weights[node]
+    portions[@holders[node]] += portions[node]
   }
 
-  weights
+  portions
 }
 
 // The log of each node's size, for breaking ties. The sums are exact, since the rounding of a long

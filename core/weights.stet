@@ -4,12 +4,12 @@ part proofs/weights
 
 import ./fractions
 
-pub const heaviest = 1 << 62
+const heaviest = 1 << 62
 
 pub type Weight = Int where 0 <= it <= heaviest
 
 // Returns the weight for a fraction from 0 to 1.
-pub fn weight_of(fraction: F64) -> Weight {
+fn weight_of(fraction: F64) -> Weight {
   require 0.0 <= fraction <= 1.0
 
   claim stands_for(result, fraction)
@@ -55,7 +55,7 @@ pub fn weights_of(sizes: [F64]) -> List<Weight> {
 }
 
 // Whether a weight is this fraction of the heaviest, to within 1e-18 and a float's precision.
-pub spec fn stands_for(weight: Weight, fraction: F64) -> Bool {
+spec fn stands_for(weight: Weight, fraction: F64) -> Bool {
   (F64(weight) / F64(heaviest) - fraction).abs() <= 1e-18 + fraction * 1e-15
 }
 

@@ -150,7 +150,7 @@ test "a long chain of groups ties with a part of the same size" {
   }
 }
 
-test "a unit follows the larger group, even among parts too small to have a weight" {
+test "a unit follows the larger group, even among parts too small to have a portion" {
   // Each group is two thirds of the one that holds it.
   names = List.filled_by(300, at => "part {at}")
   amounts = List.filled_by(

@@ -10,8 +10,8 @@ spec fn entries_at(depth: Int, entries: [Entry]) -> [Entry] {
 }
 
 spec fn Nodes.is_near_quota(self, entry: Entry, total: Int) -> Bool {
-  entry.node < @weights.size
-    and is_rounded_quota(entry.units, @weights[entry.node], total, @weights[0])
+  entry.node < @portions.size
+    and is_rounded_quota(entry.units, @portions[entry.node], total, @portions[0])
 }
 
 spec fn Nodes.are_members_of(self, group: Entry, entries: [Entry]) -> Bool {
@@ -88,35 +88,35 @@ proof fn deeper_entries_are_skipped(inner: [Entry], rest: [Entry], depth: Int) {
   if inner.size > 0 { deeper_entries_are_skipped(inner[1..], rest, depth) }
 }
 
-proof fn members_have_its_weight(
+proof fn members_have_its_portion(
   tree: Tree,
-  parts: [FineWeight],
-  weights: [i128],
+  parts: [Portion],
+  portions: [i128],
   group: Int,
   members: [Size],
 ) {
-  require 0 <= group < tree.first_part, weights.size == tree.holders.size
-  require every node, weight in weights { weight == tree.weight_of(node, parts) }
+  require 0 <= group < tree.first_part, portions.size == tree.holders.size
+  require every node, portion in portions { portion == tree.portion_of(node, parts) }
   require is_permutation(members.map(node => Int(node)), tree.members_of(group))
 
-  claim members.all(node => 0 < node < weights.size)
-  claim members.sum(node => weights.get(node) else 0) == weights[group]
+  claim members.all(node => 0 < node < portions.size)
+  claim members.sum(node => portions.get(node) else 0) == portions[group]
 
-  weight_is_a_sum(tree, group + 1, group, parts)
+  portion_is_a_sum(tree, group + 1, group, parts)
   permutation_sum(
     members.map(node => Int(node)),
     tree.members_of(group),
-    node => tree.weight_of(node, parts),
+    node => tree.portion_of(node, parts),
   )
 }
 
-proof fn weight_is_a_sum(tree: Tree, first: Int, group: Int, parts: [FineWeight]) {
+proof fn portion_is_a_sum(tree: Tree, first: Int, group: Int, parts: [Portion]) {
   decreases tree.holders.size - first
 
-  claim tree.weight_from(first, group, parts)
-    == tree.members_from(first, group).sum(node => tree.weight_of(node, parts))
+  claim tree.portion_from(first, group, parts)
+    == tree.members_from(first, group).sum(node => tree.portion_of(node, parts))
 
-  if 0 <= first < tree.holders.size { weight_is_a_sum(tree, first + 1, group, parts) }
+  if 0 <= first < tree.holders.size { portion_is_a_sum(tree, first + 1, group, parts) }
 }
 
 spec fn Tree.shown(self, entry: Entry) -> Row {
@@ -175,15 +175,17 @@ proof fn same_names_and_units(tree: Tree, entries: [Entry], rows: [Row], nodes: 
 
 proof fn entries_make_rows(
   tree: Tree,
-  parts: [FineWeight],
+  parts: [Portion],
   nodes: Nodes,
   entries: [Entry],
   rows: [Row],
   total: Int,
 ) {
-  require total >= 0, nodes.members.size == tree.first_part, nodes.weights.size == tree.holders.size
-  require nodes.weights[0] == parts.sum(),
-    every node, weight in nodes.weights { weight == tree.weight_of(node, parts) }
+  require total >= 0,
+    nodes.members.size == tree.first_part,
+    nodes.portions.size == tree.holders.size
+  require nodes.portions[0] == parts.sum(),
+    every node, portion in nodes.portions { portion == tree.portion_of(node, parts) }
   require every group, list in nodes.members {
     is_permutation(list.map(node => Int(node)), tree.members_of(group))
   }
