@@ -43,9 +43,9 @@ pub fn Basis.new(names: [Str], chosen: [Contrast] = []) -> Basis fails Problem {
   }
 
   whole = Parts(names)
-  var groups = List<Groups>()
+  var indexed = List<IndexedContrast>()
   for index, contrast in chosen {
-    invariant groups.size == index and every at, done in groups {
+    invariant indexed.size == index and every at, done in indexed {
       chosen[at].is_among(names)
         and done.is_valid(whole.size())
         and locates(done, chosen[at], whole)
@@ -53,19 +53,19 @@ pub fn Basis.new(names: [Str], chosen: [Contrast] = []) -> Basis fails Problem {
 
     if contrast.numerator.is_empty() or contrast.denominator.is_empty() { fail :empty_group(index) }
     _ = Parts(contrast.numerator + contrast.denominator)  // This refuses a part that's named twice.
-    groups.push(Groups {
+    indexed.push(IndexedContrast {
       numerator: contrast.numerator.map(name => whole.position(name)),
       denominator: contrast.denominator.map(name => whole.position(name)),
     })
   }
 
-  prove every i, a in groups {
-    every j, b in groups { a.is_clear_of(b) == chosen[i].is_clear_of(chosen[j]) }
+  prove every i, a in indexed {
+    every j, b in indexed { a.is_clear_of(b) == chosen[i].is_clear_of(chosen[j]) }
   } by {
     positions_nest_as_names_do(a, b, chosen[i], chosen[j], whole)
   }
 
-  tree = Partition(whole.size(), groups)
+  tree = Partition(whole.size(), indexed)
   outline = Frozen.of(tree.outline(whole))
   Basis { parts: whole, tree, outline }
 }
@@ -80,9 +80,9 @@ pub fn Basis.contrasts(self) -> List<Contrast> {
     }
   }
 
-  @tree.groups().map(groups => Contrast {
-    numerator: groups.numerator.map(at => Text(@parts.name_at(at))),
-    denominator: groups.denominator.map(at => Text(@parts.name_at(at))),
+  @tree.contrasts().map(indexed => Contrast {
+    numerator: indexed.numerator.map(at => Text(@parts.name_at(at))),
+    denominator: indexed.denominator.map(at => Text(@parts.name_at(at))),
   })
 }
 

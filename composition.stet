@@ -8,7 +8,7 @@ import math
 import ./core/fractions
 import ./core/grouping { fits, merged_parts, stands_alone, tree_of }
 import ./core/history { History, have_same_records }
-import ./core/partition { Groups, Outline, Partition }
+import ./core/partition { IndexedContrast, Outline, Partition }
 import ./core/parts { Parts }
 import ./core/percent
 import ./core/problem

@@ -7,8 +7,8 @@ import ./parts { Parts }
 import ./problem { Problem }
 import ./ratios { Log, natural_log_of_step }
 
-// Two groups of parts, by position.
-pub data Groups { numerator: List<Size>, denominator: List<Size> }
+// A contrast that gives its parts by their positions, and not by their names.
+pub data IndexedContrast { numerator: List<Size>, denominator: List<Size> }
 
 // Its two children, as nodes.
 type Branch { numerator: Size, denominator: Size }
@@ -36,21 +36,21 @@ pub type Outline {
 // One part, or all the parts that another coordinate contrasts.
 type Side = part(Text) | coordinate(Size)
 
-pub spec fn Groups.parts(self) -> [Size] { @numerator + @denominator }
+pub spec fn IndexedContrast.parts(self) -> [Size] { @numerator + @denominator }
 
 // Whether neither group is empty, and no part is unknown or in the contrast twice.
-pub spec fn Groups.is_valid(self, part_count: Int) -> Bool {
+pub spec fn IndexedContrast.is_valid(self, part_count: Int) -> Bool {
   @numerator.size > 0 and @denominator.size > 0 and is_group(@parts(), part_count)
 }
 
 // Whether this contrast lies within a single group of the other, or has no part in common with it.
-pub spec fn Groups.is_clear_of(self, other: Groups) -> Bool {
+pub spec fn IndexedContrast.is_clear_of(self, other: IndexedContrast) -> Bool {
   @parts().all(part => other.numerator.has(part))
     or @parts().all(part => other.denominator.has(part))
     or @parts().all(part => not other.parts().has(part))
 }
 
-pub spec fn fit_together(chosen: [Groups]) -> Bool {
+pub spec fn fit_together(chosen: [IndexedContrast]) -> Bool {
   every i, a in chosen {
     every j, b in chosen { i == j or a.is_clear_of(b) or b.is_clear_of(a) }
   }
@@ -67,8 +67,8 @@ pub spec fn Partition.is_complete(self) -> Bool {
 }
 
 // Builds a tree that has a branch for each chosen contrast, and whatever others it needs.
-pub fn Partition.new(part_count: Size, chosen: [Groups]) -> Partition fails Problem {
-  proved require part_count > 0, every groups in chosen { groups.is_valid(part_count) }
+pub fn Partition.new(part_count: Size, chosen: [IndexedContrast]) -> Partition fails Problem {
+  proved require part_count > 0, every contrast in chosen { contrast.is_valid(part_count) }
 
   claim succeeds == fit_together(chosen)
   claim if succeeds {
@@ -125,8 +125,8 @@ pub fn Partition.new(part_count: Size, chosen: [Groups]) -> Partition fails Prob
 // Returns the new branch, and makes it the root of the contrast's parts. `roots` has the highest
 // node above each part. Returns none if a group holds only some of an earlier contrast. Their
 // coordinates would then depend on each other, and distances wouldn't be kept.
-fn Partition.add_contrast(edit self, groups: Groups, edit roots: List<Size>) -> Size? {
-  proved require groups.is_valid(roots.size), counts_parts(@sizes, roots)
+fn Partition.add_contrast(edit self, contrast: IndexedContrast, edit roots: List<Size>) -> Size? {
+  proved require contrast.is_valid(roots.size), counts_parts(@sizes, roots)
   proved require every root in roots { @is_top(root) }
 
   claim if result is not none {
@@ -135,30 +135,30 @@ fn Partition.add_contrast(edit self, groups: Groups, edit roots: List<Size>) -> 
 
   claim @part_count == old @part_count and roots.size == (old roots).size
   claim (result is not none)
-    == (is_closed(groups.numerator, old roots) and is_closed(groups.denominator, old roots))
+    == (is_closed(contrast.numerator, old roots) and is_closed(contrast.denominator, old roots))
   claim if result is some(branch) {
     old @branches.size <= branch < @branches.size
       and counts_parts(@sizes, roots)
       and @branches.size + unique(roots).size == old @branches.size + unique(old roots).size
-      and is_joined(groups.parts(), old roots, roots)
+      and is_joined(contrast.parts(), old roots, roots)
   }
 
   spec sizes_before = @sizes
   spec roots_before = roots
 
-  proof both_are_groups(groups, roots.size)
-  numerator = try @gather(groups.numerator, roots)
-  denominator = try @gather(groups.denominator, roots)
+  proof both_are_groups(contrast, roots.size)
+  numerator = try @gather(contrast.numerator, roots)
+  denominator = try @gather(contrast.denominator, roots)
   root = @join(numerator, denominator)
-  prove every part, top in roots { groups.parts().has(part) or @is_top(top) } by {
-    prove roots_of(groups.numerator, roots).has(top) == groups.numerator.has(part)
-    prove roots_of(groups.denominator, roots).has(top) == groups.denominator.has(part)
+  prove every part, top in roots { contrast.parts().has(part) or @is_top(top) } by {
+    prove roots_of(contrast.numerator, roots).has(top) == contrast.numerator.has(part)
+    prove roots_of(contrast.denominator, roots).has(top) == contrast.denominator.has(part)
   }
 
-  for part in groups.numerator + groups.denominator { roots[part] = root }
+  for part in contrast.numerator + contrast.denominator { roots[part] = root }
 
-  proof moving_keeps_the_counts(groups, root, roots_before, roots, sizes_before, @sizes)
-  proof moving_removes_roots(groups, root, roots_before, roots)
+  proof moving_keeps_the_counts(contrast, root, roots_before, roots, sizes_before, @sizes)
+  proof moving_removes_roots(contrast, root, roots_before, roots)
   @branches.size - 1
 }
 
@@ -229,14 +229,14 @@ fn Partition.join(edit self, numerator: Size, denominator: Size) -> Size {
   @sizes.size - 1
 }
 
-// Returns the groups that each coordinate contrasts.
-pub fn Partition.groups(self) -> List<Groups> {
+// Returns the contrast that gives each coordinate.
+pub fn Partition.contrasts(self) -> List<IndexedContrast> {
   proved require @is_complete()
 
   claim result.size == @coordinate_count()
-  claim every at, groups in result {
-    @is_group_under(groups.numerator, @numerator_of(at))
-      and @is_group_under(groups.denominator, @denominator_of(at))
+  claim every at, contrast in result {
+    @is_group_under(contrast.numerator, @numerator_of(at))
+      and @is_group_under(contrast.denominator, @denominator_of(at))
   }
 
   var below = List.filled_by(@part_count, part => List.filled(1, Size(part)))
@@ -247,7 +247,7 @@ pub fn Partition.groups(self) -> List<Groups> {
     below.push((below[branch.numerator] + below[branch.denominator]).sorted())
   }
 
-  @order.map(at => Groups {
+  @order.map(at => IndexedContrast {
     numerator: below[@branches[at].numerator],
     denominator: below[@branches[at].denominator],
   })

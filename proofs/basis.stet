@@ -8,14 +8,14 @@ spec fn are_positions_of(positions: [Size], names: [Text], whole: Parts) -> Bool
   }
 }
 
-spec fn locates(groups: Groups, contrast: Contrast, whole: Parts) -> Bool {
-  are_positions_of(groups.numerator, contrast.numerator, whole)
-    and are_positions_of(groups.denominator, contrast.denominator, whole)
+spec fn locates(indexed: IndexedContrast, contrast: Contrast, whole: Parts) -> Bool {
+  are_positions_of(indexed.numerator, contrast.numerator, whole)
+    and are_positions_of(indexed.denominator, contrast.denominator, whole)
 }
 
 proof fn positions_nest_as_names_do(
-  a: Groups,
-  b: Groups,
+  a: IndexedContrast,
+  b: IndexedContrast,
   one: Contrast,
   other: Contrast,
   whole: Parts,

@@ -90,11 +90,11 @@ spec fn is_closed(group: [Size], roots: [Size]) -> Bool {
 }
 
 // Whether two parts have the same root just when one of these contrasts has them both.
-spec fn joins_just(roots: [Size], done: [Groups]) -> Bool {
+spec fn joins_just(roots: [Size], done: [IndexedContrast]) -> Bool {
   every a in 0..roots.size {
     every b in 0..roots.size {
       (roots[a] == roots[b])
-        == (a == b or done.any(groups => groups.parts().has(a) and groups.parts().has(b)))
+        == (a == b or done.any(contrast => contrast.parts().has(a) and contrast.parts().has(b)))
     }
   }
 }
@@ -138,11 +138,11 @@ proof fn each_number_once(numbers: [Size], count: Size) {
   pigeonhole(range_list(0, count), number => number, numbers.map(number => Int(number)))
 }
 
-proof fn both_are_groups(groups: Groups, part_count: Int) {
-  require groups.is_valid(part_count)
+proof fn both_are_groups(contrast: IndexedContrast, part_count: Int) {
+  require contrast.is_valid(part_count)
 
-  claim is_group(groups.numerator, part_count) and is_group(groups.denominator, part_count)
-  claim every part in groups.numerator { not groups.denominator.has(part) }
+  claim is_group(contrast.numerator, part_count) and is_group(contrast.denominator, part_count)
+  claim every part in contrast.numerator { not contrast.denominator.has(part) }
 }
 
 proof fn parts_start_apart(roots: [Size], sizes: [Size]) {
@@ -201,23 +201,23 @@ proof fn closed_groups_fill_their_trees(
 }
 
 proof fn moving_keeps_the_counts(
-  groups: Groups,
+  contrast: IndexedContrast,
   root: Size,
   before: [Size],
   after: [Size],
   old_sizes: [Size],
   sizes: [Size],
 ) {
-  require groups.is_valid(before.size), is_moved(groups.parts(), root, before, after)
-  require is_closed(groups.numerator, before), is_closed(groups.denominator, before)
+  require contrast.is_valid(before.size), is_moved(contrast.parts(), root, before, after)
+  require is_closed(contrast.numerator, before), is_closed(contrast.denominator, before)
   require counts_parts(old_sizes, before), old_sizes.is_prefix_of(sizes)
-  require old_sizes.size <= root < sizes.size, sizes[root] == groups.parts().size
+  require old_sizes.size <= root < sizes.size, sizes[root] == contrast.parts().size
 
-  claim counts_parts(sizes, after) and is_joined(groups.parts(), before, after)
+  claim counts_parts(sizes, after) and is_joined(contrast.parts(), before, after)
 
-  prove is_closed(groups.parts(), before)
+  prove is_closed(contrast.parts(), before)
 
-  same_members_same_size(parts_under([root], after), groups.parts().map(part => Int(part)))
+  same_members_same_size(parts_under([root], after), contrast.parts().map(part => Int(part)))
   prove every node in after {
     if node != root {
       parts_under([node], after).size == parts_under([node], before).size
@@ -227,25 +227,30 @@ proof fn moving_keeps_the_counts(
   }
 }
 
-proof fn moving_removes_roots(groups: Groups, root: Size, before: [Size], after: [Size]) {
-  require groups.is_valid(before.size),
-    is_moved(groups.parts(), root, before, after),
+proof fn moving_removes_roots(
+  contrast: IndexedContrast,
+  root: Size,
+  before: [Size],
+  after: [Size],
+) {
+  require contrast.is_valid(before.size),
+    is_moved(contrast.parts(), root, before, after),
     not before.has(root)
-  require is_closed(groups.numerator, before), is_closed(groups.denominator, before)
+  require is_closed(contrast.numerator, before), is_closed(contrast.denominator, before)
 
   claim unique(after).size
-      + roots_of(groups.numerator, before).size
-      + roots_of(groups.denominator, before).size
+      + roots_of(contrast.numerator, before).size
+      + roots_of(contrast.denominator, before).size
     == unique(before).size + 1
 
-  both_are_groups(groups, before.size)
-  (top, bottom) = (roots_of(groups.numerator, before), roots_of(groups.denominator, before))
+  both_are_groups(contrast, before.size)
+  (top, bottom) = (roots_of(contrast.numerator, before), roots_of(contrast.denominator, before))
 
   // The groups are whole trees, so the roots that go are just those of their parts.
-  prove every part, node in before { top.has(node) == groups.numerator.has(part) }
+  prove every part, node in before { top.has(node) == contrast.numerator.has(part) }
 
   // The same goes for the denominator.
-  prove every part, node in before { bottom.has(node) == groups.denominator.has(part) }
+  prove every part, node in before { bottom.has(node) == contrast.denominator.has(part) }
   prove every node in top { before.has(node) and not bottom.has(node) }
   prove every node in after {
     not top.has(node) and not bottom.has(node) and (node == root or before.has(node))
@@ -255,7 +260,11 @@ proof fn moving_removes_roots(groups: Groups, root: Size, before: [Size], after:
   same_members_same_size(unique(after) + top + bottom, unique(before) + [root])
 }
 
-proof fn sorting_keeps_the_fit(chosen: [Groups], indexes: [Int], sorted: [Groups]) {
+proof fn sorting_keeps_the_fit(
+  chosen: [IndexedContrast],
+  indexes: [Int],
+  sorted: [IndexedContrast],
+) {
   require indexes.size == sorted.size, indexes.all_distinct(index => index)
   require every at, index in indexes { 0 <= index < chosen.size and sorted[at] == chosen[index] }
   require every index in 0..chosen.size { indexes.has(index) }
@@ -264,9 +273,9 @@ proof fn sorting_keeps_the_fit(chosen: [Groups], indexes: [Int], sorted: [Groups
 }
 
 // The next contrast's groups are made of whole trees just if it fits with all the smaller ones.
-proof fn closed_groups_fit(roots: [Size], sorted: [Groups], step: Int) {
+proof fn closed_groups_fit(roots: [Size], sorted: [IndexedContrast], step: Int) {
   require 0 <= step < sorted.size, joins_just(roots, sorted[..step]), fit_together(sorted[..step])
-  require every groups in sorted { groups.is_valid(roots.size) }
+  require every contrast in sorted { contrast.is_valid(roots.size) }
   require every done in sorted[..step] { done.parts().size <= sorted[step].parts().size }
 
   claim if is_closed(sorted[step].numerator, roots) and is_closed(sorted[step].denominator, roots) {
@@ -284,16 +293,20 @@ proof fn closed_groups_fit(roots: [Size], sorted: [Groups], step: Int) {
   }
 }
 
-proof fn closed_means_clear(roots: [Size], done: [Groups], next: Groups) {
+proof fn closed_means_clear(roots: [Size], done: [IndexedContrast], next: IndexedContrast) {
   require joins_just(roots, done),
     next.is_valid(roots.size),
-    every groups in done { groups.is_valid(roots.size) }
+    every contrast in done { contrast.is_valid(roots.size) }
 
   claim (is_closed(next.numerator, roots) and is_closed(next.denominator, roots))
-    == done.all(groups => groups.is_clear_of(next))
+    == done.all(contrast => contrast.is_clear_of(next))
 }
 
-proof fn a_larger_one_is_not_inside(larger: Groups, smaller: Groups, part_count: Int) {
+proof fn a_larger_one_is_not_inside(
+  larger: IndexedContrast,
+  smaller: IndexedContrast,
+  part_count: Int,
+) {
   require larger.is_valid(part_count),
     smaller.is_valid(part_count),
     smaller.parts().size <= larger.parts().size
@@ -310,7 +323,7 @@ proof fn a_larger_one_is_not_inside(larger: Groups, smaller: Groups, part_count:
   }
 }
 
-proof fn joining_one_more(before: [Size], after: [Size], sorted: [Groups], step: Int) {
+proof fn joining_one_more(before: [Size], after: [Size], sorted: [IndexedContrast], step: Int) {
   require 0 <= step < sorted.size,
     joins_just(before, sorted[..step]),
     is_joined(sorted[step].parts(), before, after)
