@@ -29,7 +29,7 @@ pub fn Composition.round(self, total: Int) -> List<(Text, Int)> fails Problem {
 
   if total < 0 { fail :negative_total }
   counts = rounding.apportion(@ratios.portions(), @ratios.logs, total)
-  List.filled_by(counts.size, at => (Text(@parts.name_at(at)), counts[at]))
+  @parts.paired_with(counts)
 }
 
 // The same as `round`, but a part that would get 0 gets 1, and the other parts give up those units.
@@ -68,7 +68,7 @@ pub fn Composition.round_at_least_one(self, total: Int) -> List<(Text, Int)> fai
   portions = @ratios.portions()
   plain = rounding.apportion(portions, @ratios.logs, total)
   counts = rounding.raise_zeros(plain, portions, @ratios.logs, total) else fail :no_units_to_spare
-  List.filled_by(counts.size, at => (Text(@parts.name_at(at)), counts[at]))
+  @parts.paired_with(counts)
 }
 
 // A row in whole units for each group and each part, with a group's followed by those within it.

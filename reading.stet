@@ -14,8 +14,7 @@ pub fn Composition.shares(self) -> List<(Text, F64)> {
   claim identical(result.map(((_, share)) => share), @ratios.fractions())
   claim fractions.are_valid(result.map(((_, share)) => share))
 
-  shares = @ratios.fractions()
-  List.filled_by(shares.size, at => (Text(@parts.name_at(at)), shares[at]))
+  @parts.paired_with(@ratios.fractions())
 }
 
 // One part's share of 1. This adds up all of the parts, so to read many of them, use `shares`.

@@ -29,7 +29,7 @@ pub fn Composition.drop(self, name: Str) -> Composition fails Problem {
     result.has_ratios_of(self) and identical(result.history, @history)
   }
 
-  var others = List.filled_by(@parts.size(), at => @parts.name_at(at))
+  var others = @parts.listed()
   _ = others.remove(@parts.position(name))
   @keep(others)
 }
@@ -81,8 +81,7 @@ pub fn Composition.split(self, name: Str, pattern: Composition) -> Composition f
   }
 
   position = @parts.position(name)
-  names = List.filled_by(@parts.size(), at => @parts.name_at(at))
-  pieces = List.filled_by(pattern.parts.size(), at => pattern.parts.name_at(at))
+  (names, pieces) = (@parts.listed(), pattern.parts.listed())
   Composition {
     parts: Parts(names[..position] + pieces + names[position + 1..]),
     ratios: @ratios.split(position, pattern.ratios),

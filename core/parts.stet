@@ -31,6 +31,22 @@ pub fn Parts.size(self) -> Size { @names.size }
 
 pub fn Parts.name_at(self, position: Int) -> Str { @names.key_at(position) }
 
+pub fn Parts.listed(self) -> List<Str> {
+  claim result.size == @size() and every at, name in result { name == @name_at(at) }
+
+  List.filled_by(@size(), at => @name_at(at))
+}
+
+// Pairs each name with the number in its position.
+pub fn Parts.paired_with<Number: Plain>(self, numbers: [Number]) -> List<(Text, Number)> {
+  require numbers.size == @size()
+
+  claim result.size == @size() and every at, (name, _) in result { name == @name_at(at) }
+  claim identical(result.map(((_, number)) => number), numbers)
+
+  List.filled_by(numbers.size, at => (Text(@name_at(at)), numbers[at]))
+}
+
 pub fn Parts.position(self, name: Str) -> Size fails Problem {
   @names.position(name) else fail :unknown_part(name)
 }
