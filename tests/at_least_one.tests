@@ -1,12 +1,8 @@
 import composition { Basis, Composition, Problem }
-import ./helpers { Count, WideSample, of }
+import ./helpers { Count, WideSample, of, rounded, units }
 
-fn shown(amounts: [F64], total: Int) -> List<Int> {
-  of(amounts).round_at_least_one(total).map(((_, count)) => count)
-}
-
-fn plain(amounts: [F64], total: Int) -> List<Int> {
-  of(amounts).round(total).map(((_, count)) => count)
+fn at_least_one(amounts: [F64], total: Int) -> List<Int> {
+  units(of(amounts).round_at_least_one(total))
 }
 
 test "a trace of salt shows as 1, and only in this rounding" {
@@ -16,31 +12,31 @@ test "a trace of salt shows as 1, and only in this rounding" {
 }
 
 test "with no 0 to raise, the numbers are plain rounding's" {
-  expect shown([612.0, 247.0, 138.0, 3.0], 1000) == [612, 247, 138, 3]
-  expect plain([612.0, 247.0, 138.0, 3.0], 1000) == [612, 247, 138, 3]
-  expect shown([5.0], 1) == [1]
+  expect at_least_one([612.0, 247.0, 138.0, 3.0], 1000) == [612, 247, 138, 3]
+  expect rounded([612.0, 247.0, 138.0, 3.0], 1000) == [612, 247, 138, 3]
+  expect at_least_one([5.0], 1) == [1]
 }
 
 test "the parts that are furthest above their quotas give the units" {
-  expect shown([456.0, 307.0, 228.0, 5.0, 4.0], 100) == [45, 30, 23, 1, 1]
-  expect plain([456.0, 307.0, 228.0, 5.0, 4.0], 100) == [46, 31, 23, 0, 0]
+  expect at_least_one([456.0, 307.0, 228.0, 5.0, 4.0], 100) == [45, 30, 23, 1, 1]
+  expect rounded([456.0, 307.0, 228.0, 5.0, 4.0], 100) == [46, 31, 23, 0, 0]
 }
 
 test "a part that has only 1 keeps it" {
-  expect shown([6.0, 4.0, 497.0, 493.0], 100) == [1, 1, 49, 49]
-  expect plain([6.0, 4.0, 497.0, 493.0], 100) == [1, 0, 50, 49]
+  expect at_least_one([6.0, 4.0, 497.0, 493.0], 100) == [1, 1, 49, 49]
+  expect rounded([6.0, 4.0, 497.0, 493.0], 100) == [1, 0, 50, 49]
 }
 
 test "in a tie the smaller part gives, and then the later" {
-  expect shown([498.0, 498.0, 4.0], 100) == [50, 49, 1]
-  expect shown([298.0, 698.0, 4.0], 100) == [29, 70, 1]
-  expect shown([698.0, 298.0, 4.0], 100) == [70, 29, 1]
+  expect at_least_one([498.0, 498.0, 4.0], 100) == [50, 49, 1]
+  expect at_least_one([298.0, 698.0, 4.0], 100) == [29, 70, 1]
+  expect at_least_one([698.0, 298.0, 4.0], 100) == [70, 29, 1]
 }
 
 test "the total needs a unit for each part" {
-  expect shown([18.0, 9.0, 3.0], 3) == [1, 1, 1]
-  expect shown([18.0, 9.0, 3.0], each(2, 0)) fails :fewer_units_than_parts(3)
-  expect shown([18.0, 9.0, 3.0], -1) fails :negative_total
+  expect at_least_one([18.0, 9.0, 3.0], 3) == [1, 1, 1]
+  expect at_least_one([18.0, 9.0, 3.0], each(2, 0)) fails :fewer_units_than_parts(3)
+  expect at_least_one([18.0, 9.0, 3.0], -1) fails :negative_total
   expect "{Problem.fewer_units_than_parts(3)}"
     == "the total is less than the number of parts, 3, so they can't each show at least 1"
 }
@@ -53,19 +49,19 @@ test "a zero that was replaced shows as 1" {
 }
 
 test "a part may be one unit below its quota, and no more" {
-  expect shown([990.0, 6.0, 4.0], 100) == [98, 1, 1]
-  expect shown([990.0 + 1e-9, 6.0, 4.0], 100) fails :no_units_to_spare
-  expect shown([997.0, 1.0, 1.0, 1.0], 100) fails :no_units_to_spare
-  expect shown([997.0, 1.0, 1.0, 1.0], 1000) == [997, 1, 1, 1]
+  expect at_least_one([990.0, 6.0, 4.0], 100) == [98, 1, 1]
+  expect at_least_one([990.0 + 1e-9, 6.0, 4.0], 100) fails :no_units_to_spare
+  expect at_least_one([997.0, 1.0, 1.0, 1.0], 100) fails :no_units_to_spare
+  expect at_least_one([997.0, 1.0, 1.0, 1.0], 1000) == [997, 1, 1, 1]
   expect "{Problem.no_units_to_spare}"
     == "showing every part as at least 1 would put a part more than one unit below its share"
 }
 
-// Takes one unit at a time in exact arithmetic, as the ticket says. Only at the end does it look at
+// Takes one unit at a time in exact arithmetic. Only at the end does it look at
 // whether that left a part more than a unit off, and then it returns none.
 fn model(amounts: [Int], total: Int) -> List<Int>? {
   whole = amounts.sum()
-  var counts = plain(amounts.map(amount => F64(amount)), total).map(count => max(count, 1))
+  var counts = rounded(amounts.map(amount => F64(amount)), total).map(count => max(count, 1))
   while counts.sum() > total {
     giver = List
         .filled_by(amounts.size, at => at)
@@ -83,8 +79,7 @@ fn model(amounts: [Int], total: Int) -> List<Int>? {
 }
 
 fn answer(whole: Composition, total: Int) -> List<Int>? {
-  rows = whole.round_at_least_one(total) catch :no_units_to_spare { return none }
-  rows.map(((_, count)) => count)
+  units(whole.round_at_least_one(total) catch :no_units_to_spare { return none })
 }
 
 fn expect_model(amounts: [Int], total: Int) {
@@ -101,16 +96,16 @@ test "small amounts follow the model, ties and refusals included" {
 }
 
 type Halvings = Int where 0 <= it <= 20
-type Total = Int where 8 <= it <= 2000
+type SmallTotal = Int where 8 <= it <= 2000
 
 test "any mix of large and small parts follows the model" (
   counts: [Count; 8],
   halvings: [Halvings; 8],
-  total: Total,
+  drawn: SmallTotal,
 ) {
   amounts = List.filled_by(8, at => (Int(counts[at]) >> halvings[at]) + 1)
   for size in 1..=8 {
-    for units in [size, size + 1, 2 * size, 24, 100, total] { expect_model(amounts[..size], units) }
+    for total in [size, size + 1, 2 * size, 24, 100, drawn] { expect_model(amounts[..size], total) }
   }
 }
 
@@ -136,16 +131,16 @@ test "ties and whole quotas follow the model, for totals up to a million" (
 test "no part is 0 or far from its quota, whatever the total" (sample: WideSample, total: Int) {
   amounts = sample.amounts()
   if total < 0 {
-    expect shown(amounts, total) fails :negative_total
+    expect at_least_one(amounts, total) fails :negative_total
     return
   }
 
   if total < 4 {
-    expect shown(amounts, total) fails :fewer_units_than_parts(4)
+    expect at_least_one(amounts, total) fails :fewer_units_than_parts(4)
     return
   }
 
-  (before, after) = (plain(amounts, total), answer(sample.whole(), total))
+  (before, after) = (rounded(amounts, total), answer(sample.whole(), total))
   if not before.has(0) { expect after == before }
   quotas = helpers.closed(amounts).map(share => share * F64(total))
   counts = after else {
@@ -163,12 +158,12 @@ test "no part is 0 or far from its quota, whatever the total" (sample: WideSampl
 
 test "a total that's finer than the shares' precision has units to spare" {
   total = Int.max_value()
-  expect shown([1.0, 1e-30, 1e-30, 1e-30], total) == [total - 3, 1, 1, 1]
-  expect shown([1.0, 1e-30, 1.0, 1e-30, 1e-30, 1e-30, 1e-30], 1 << 62)
+  expect at_least_one([1.0, 1e-30, 1e-30, 1e-30], total) == [total - 3, 1, 1, 1]
+  expect at_least_one([1.0, 1e-30, 1.0, 1e-30, 1e-30, 1e-30, 1e-30], 1 << 62)
     == [(1 << 61) - 2, 1, (1 << 61) - 3, 1, 1, 1, 1]
 
   // A quota of 10.2 is known precisely, so it stays within a unit.
-  expect shown([1.0, 10.2e-18, 1e-30, 1e-30, 1e-30], 1_000_000_000_000_000_000)[1..]
+  expect at_least_one([1.0, 10.2e-18, 1e-30, 1e-30, 1e-30], 1_000_000_000_000_000_000)[1..]
     == [10, 1, 1, 1]
 }
 
@@ -183,18 +178,18 @@ test "a trip through coordinates changes no tie, and no refusal" {
 
 test "ties have plain rounding's tolerances" {
   // The first part is 0.4 and then 0.6 of a billionth of a unit further below its quota.
-  expect shown([29.8 + 2e-10, 69.8 - 2e-10, 0.4], 100) == [29, 70, 1]
-  expect shown([29.8 + 3e-10, 69.8 - 3e-10, 0.4], 100) == [30, 69, 1]
+  expect at_least_one([29.8 + 2e-10, 69.8 - 2e-10, 0.4], 100) == [29, 70, 1]
+  expect at_least_one([29.8 + 3e-10, 69.8 - 3e-10, 0.4], 100) == [30, 69, 1]
 
-  expect shown([49.8, 49.8 * (1.0 + 0.9e-12), 0.4], 100) == [50, 49, 1]
-  expect shown([49.8, 49.8 * (1.0 + 1.1e-12), 0.4], 100) == [49, 50, 1]
+  expect at_least_one([49.8, 49.8 * (1.0 + 0.9e-12), 0.4], 100) == [50, 49, 1]
+  expect at_least_one([49.8, 49.8 * (1.0 + 1.1e-12), 0.4], 100) == [49, 50, 1]
 }
 
 test "a run of nearly equal sizes doesn't make its ends equal" {
   amounts = List.filled_by(7, at => 1.0 + F64(at) * 0.6e-12) + [1e-3]
-  expect shown(amounts, 14) == [2, 1, 2, 2, 2, 2, 2, 1]
+  expect at_least_one(amounts, 14) == [2, 1, 2, 2, 2, 2, 2, 1]
 }
 
 test "a part that can't spare a unit doesn't give one in a tie" {
-  expect shown([30.0 + 1e-10, 69.0 - 1e-10, 0.6, 0.4], 100) == [30, 68, 1, 1]
+  expect at_least_one([30.0 + 1e-10, 69.0 - 1e-10, 0.6, 0.4], 100) == [30, 68, 1, 1]
 }

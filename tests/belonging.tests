@@ -1,22 +1,15 @@
 // Coordinates belong to the basis that made them.
 
-import composition { Basis, Composition, Contrast, Coordinates, Problem }
-import ./helpers { matches, of, recorded_samples }
+import composition { Basis, Composition, Coordinates, Problem }
+import ./helpers { contrast, matches, of, recorded_samples }
 
-const budget_parts: List<Text> = ["rent", "food", "fun"]
+const spending_parts: List<Text> = ["rent", "food", "fun"]
 
-fn budget() -> Composition {
+fn spending() -> Composition {
   Composition([("rent", 900.0), ("food", 600.0), ("fun", 300.0)])
 }
 
-fn over(numerator: [Str], denominator: [Str]) -> Contrast {
-  Contrast {
-    numerator: numerator.map(name => Text(name)),
-    denominator: denominator.map(name => Text(name)),
-  }
-}
-
-fn needs() -> Basis { Basis(budget_parts, [over(["rent", "food"], ["fun"])]) }
+fn needs() -> Basis { Basis(spending_parts, [contrast(["rent", "food"], ["fun"])]) }
 
 fn soil() -> Basis { Basis(["sand", "silt", "clay"]) }
 
@@ -25,18 +18,21 @@ expect "{Problem.another_basis}" == "these coordinates were made by another basi
 test "a basis that would swap the shares refuses them" {
   coordinates = Basis(["a", "b"]).coordinates(of([94.0, 6.0]))
   expect Basis(["b", "a"]).composition(coordinates) fails :another_basis
-  expect "{Basis(["b", "a"], [over(["a"], ["b"])]).composition(coordinates)}" == "b 6.0%, a 94.0%"
+  expect "{Basis(["b", "a"], [contrast(["a"], ["b"])]).composition(coordinates)}"
+    == "b 6.0%, a 94.0%"
 }
 
 test "the same basis converts them, however it was built" {
-  coordinates = needs().coordinates(budget())
+  coordinates = needs().coordinates(spending())
   expect coordinates.values.map(value => value.to_fixed(4)) == ["0.7315", "0.2867"]
 
-  reordered =
-    Basis(["fun", "food", "rent"], [over(["food", "rent"], ["fun"]), over(["rent"], ["food"])])
+  reordered = Basis(
+    ["fun", "food", "rent"],
+    [contrast(["food", "rent"], ["fun"]), contrast(["rent"], ["food"])],
+  )
   expect reordered.composition(coordinates).round(1800)
     == [("fun", 300), ("food", 600), ("rent", 900)]
-  for basis in [needs(), Basis(budget_parts)] {
+  for basis in [needs(), Basis(spending_parts)] {
     expect basis.composition(coordinates).round(1800)
       == [("rent", 900), ("food", 600), ("fun", 300)]
   }
@@ -44,12 +40,12 @@ test "the same basis converts them, however it was built" {
 
 test "other contrasts, another order of contrasts and other parts are refused" {
   basis = each(
-    Basis(budget_parts, [over(["rent"], ["food", "fun"])]),
-    Basis(budget_parts, [over(["rent"], ["food"]), over(["rent", "food"], ["fun"])]),
+    Basis(spending_parts, [contrast(["rent"], ["food", "fun"])]),
+    Basis(spending_parts, [contrast(["rent"], ["food"]), contrast(["rent", "food"], ["fun"])]),
     soil(),
   )
 
-  expect basis.composition(needs().coordinates(budget())) fails :another_basis
+  expect basis.composition(needs().coordinates(spending())) fails :another_basis
 }
 
 test "a copy with new values keeps its basis and its records" {
@@ -69,7 +65,7 @@ test "bare values belong to no basis" {
 }
 
 test "a wrong number of values is reported first, and then the basis" {
-  var coordinates = needs().coordinates(budget())
+  var coordinates = needs().coordinates(spending())
   expect Basis(["a", "b"]).composition(coordinates) fails :wrong_coordinate_count(1)
   expect "{Problem.wrong_coordinate_count(1)}" == "the basis takes 1 coordinate"
 

@@ -1,14 +1,7 @@
 import composition { Basis, Composition, Contrast, Coordinates }
 import ./helpers {
-  Count, WideSample, is_close, is_valid, matches, names, of, recorded_samples, with_a_zero,
-}
-
-// Each letter is a part.
-fn contrast(numerator: Str, denominator: Str) -> Contrast {
-  Contrast {
-    numerator: numerator.char_list().map(letter => "{letter}"),
-    denominator: denominator.char_list().map(letter => "{letter}"),
-  }
+  Count, WideSample, contrast, is_close, is_valid, matches, names, of, recorded_samples,
+  with_a_zero,
 }
 
 fn plain_balance(whole: Composition, of_groups: Contrast) -> F64 {
@@ -26,15 +19,19 @@ fn ordinary_distance(a: [F64], b: [F64]) -> F64 {
 }
 
 test "a coordinate contrasts the chosen groups" {
-  basis = Basis(["a", "b", "c"], [contrast("a", "b"), contrast("c", "ab")])
+  basis = Basis(["a", "b", "c"], [contrast(["a"], ["b"]), contrast(["c"], ["a", "b"])])
   values = basis.coordinates(Composition([("c", 8.0), ("b", 4.0), ("a", 1.0)])).values
   expect is_close(values[0], F64(0.5).sqrt() * F64(0.25).ln())
   expect is_close(values[1], F64(2.0 / 3.0).sqrt() * F64(4.0).ln())
 }
 
 test "the chosen contrasts come first, and the rest are filled in" {
-  expect Basis(names[..5], [contrast("db", "e")]).contrasts()
-    == [contrast("bd", "e"), contrast("abde", "c"), contrast("a", "bde"), contrast("d", "b")]
+  expect Basis(names[..5], [contrast(["d", "b"], ["e"])]).contrasts() == [
+    contrast(["b", "d"], ["e"]),
+    contrast(["a", "b", "d", "e"], ["c"]),
+    contrast(["a"], ["b", "d", "e"]),
+    contrast(["d"], ["b"]),
+  ]
 }
 
 // Each digit in base 3 puts one of four parts in the numerator, the denominator or neither.
@@ -193,7 +190,7 @@ test "a basis that's changed step by step converts just while it's the same" (
 }
 
 test "extreme shares come back too" (sample: WideSample) {
-  basis = Basis(names[..4], [contrast("c", "abd")])
+  basis = Basis(names[..4], [contrast(["c"], ["a", "b", "d"])])
   expect matches(basis.composition(basis.coordinates(sample.whole())), sample.amounts(), 1e-12)
 }
 
@@ -218,10 +215,10 @@ test "the records travel with coordinates that are edited" {
 }
 
 expect Basis([]) fails :no_parts
-expect Basis(names, [contrast("a", "")]) fails :empty_group(0)
-expect Basis(names, [contrast("a", "x")]) fails :unknown_part("x")
-expect Basis(names, [contrast("ab", "bc")]) fails :repeated_part("b")
-expect Basis(names, [contrast("a", "b"), contrast("b", "c")]) fails :crossing_contrast(1)
+expect Basis(names, [contrast(["a"], [])]) fails :empty_group(0)
+expect Basis(names, [contrast(["a"], ["x"])]) fails :unknown_part("x")
+expect Basis(names, [contrast(["a", "b"], ["b", "c"])]) fails :repeated_part("b")
+expect Basis(names, [contrast(["a"], ["b"]), contrast(["b"], ["c"])]) fails :crossing_contrast(1)
 expect Basis(["a", "b"]).coordinates(of([1.0])) fails :unmatched_part("b")
 expect Basis(["a", "b"]).composition(Coordinates([])) fails :wrong_coordinate_count(1)
 expect Basis(["a", "b"]).composition(Coordinates([F64.nan()])) fails :not_finite
@@ -229,8 +226,8 @@ expect Basis(["a", "b"]).composition(Coordinates([each(491.0, -1.7e308)])) fails
 
 // A contrast isn't within one group of itself, whichever way round it's written.
 expect Basis(names, [
-  contrast("a", "b"),
-  each(contrast("a", "b"), contrast("b", "a")),
+  contrast(["a"], ["b"]),
+  each(contrast(["a"], ["b"]), contrast(["b"], ["a"])),
 ]) fails :crossing_contrast(1)
 
 test "a basis of any size has one coordinate fewer than it has parts, and keeps distances" {

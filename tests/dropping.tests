@@ -1,6 +1,4 @@
-import ./helpers { WideSample, matches, names, of }
-
-type Position = Int where 0 <= it < 4
+import ./helpers { Position, WideSample, matches, names, of }
 
 test "dropping a part rescales the others" (sample: WideSample, dropped: Position) {
   var amounts = sample.amounts(), kept = copy names[..4]

@@ -1,6 +1,6 @@
 // Samples for the tests, and a plain model that works on floats, as the textbook formulas do.
 
-import composition { Composition, Group, Grouping }
+import composition { Composition, Contrast, Group, Grouping }
 import random
 
 pub const names: List<Text> = ["a", "b", "c", "d", "e", "f", "g", "h"]
@@ -13,6 +13,9 @@ pub data Sample { counts: [Count; 4] }
 pub fn Sample.amounts(self) -> List<F64> { @counts.map(count => F64(count) / 8.0) }
 
 pub fn Sample.whole(self) -> Composition { of(@amounts()) }
+
+// The position of one of a sample's four parts.
+pub type Position = Int where 0 <= it < 4
 
 pub type Power = Int where -499 <= it <= 499
 
@@ -31,6 +34,18 @@ pub fn named(amounts: [F64]) -> List<(Str, F64)> {
 }
 
 pub fn of(amounts: [F64]) -> Composition { Composition(named(amounts)) }
+
+// The numbers of a rounding, without their names.
+pub fn units(rounding: [(Text, Int)]) -> List<Int> { rounding.map(((_, count)) => count) }
+
+pub fn rounded(amounts: [F64], total: Int) -> List<Int> { units(of(amounts).round(total)) }
+
+pub fn contrast(numerator: [Str], denominator: [Str]) -> Contrast {
+  Contrast {
+    numerator: numerator.map(name => Text(name)),
+    denominator: denominator.map(name => Text(name)),
+  }
+}
 
 pub fn budget() -> Composition {
   Composition([

@@ -1,7 +1,7 @@
 // The order in which a value lists its parts never changes an answer.
 
-import composition { Basis, Contrast, Trend, mean, weighted_mean }
-import ./helpers { Order, Sample, is_close, names }
+import composition { Basis, Trend, mean, weighted_mean }
+import ./helpers { Order, Sample, contrast, is_close, names }
 
 test "two values are combined by name" (x: Sample, y: Sample, x_order: Order, y_order: Order) {
   (a, b) = (x.whole(), y.whole())
@@ -21,7 +21,7 @@ test "two values are combined by name" (x: Sample, y: Sample, x_order: Order, y_
 }
 
 test "coordinates are taken by name" (sample: Sample, order: Order, basis_order: Order) {
-  chosen = [Contrast { numerator: ["d"], denominator: ["a", "b"] }]
+  chosen = [contrast(["d"], ["a", "b"])]
   basis = Basis(sample.reordered(basis_order).names(), chosen)
   coordinates = basis.coordinates(sample.reordered(order))
   expect coordinates.values == basis.coordinates(sample.whole()).values

@@ -1,9 +1,5 @@
 import composition { Basis, Composition }
-import ./helpers { Count, WideSample, of }
-
-fn rounded(amounts: [F64], total: Int) -> List<Int> {
-  of(amounts).round(total).map(((_, count)) => count)
-}
+import ./helpers { Count, WideSample, of, rounded, units }
 
 expect of([1.0, 1.0, 1.0]).round(100) == [("a", 34), ("b", 33), ("c", 33)]
 expect rounded([10.0, 20.0, 70.0], 100) == [10, 20, 70]
@@ -62,7 +58,7 @@ test "any total is met, and a larger part never shows as less" (sample: WideSamp
 
 test "there may be far more parts than units" {
   names = List.filled_by(5000, at => "part {at}")
-  counts = Composition.even(names.map(name => name[..])).round(100).map(((_, count)) => count)
+  counts = units(Composition.even(names.map(name => name[..])).round(100))
   expect counts == List.filled(100, 1) + List.filled(4900, 0)
 }
 
@@ -120,8 +116,7 @@ test "a whole quota gets no spare unit, however many parts want one" {
   // The first part's quota is 20, and 160 others have half a unit each.
   names = List.filled_by(161, at => "part {at}")
   whole = Composition(List.filled_by(161, at => (names[at][..], if at == 0 { 40.0 } else { 1.0 })))
-  expect whole.round(100).map(((_, count)) => count)
-    == [20] + List.filled(80, 1) + List.filled(80, 0)
+  expect units(whole.round(100)) == [20] + List.filled(80, 1) + List.filled(80, 0)
 }
 
 test "very many tiny parts aren't rounded into the largest" {
@@ -162,7 +157,7 @@ test "a trip through coordinates changes no tie" {
     amounts = [code % 6 + 1, code / 6 % 6 + 1, code / 36 % 6 + 1, code / 216 + 1]
     back = basis.composition(basis.coordinates(of(amounts.map(amount => F64(amount)))))
     for total in [1, 2, 7, 100] {
-      expect back.round(total).map(((_, count)) => count) == plain_rounded(amounts, total)
+      expect units(back.round(total)) == plain_rounded(amounts, total)
     }
   }
 }

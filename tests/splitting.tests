@@ -1,5 +1,7 @@
 import composition { Composition }
-import ./helpers { Sample, WideSample, budget, closed, matches, names, of, recorded_samples }
+import ./helpers {
+  Position, Sample, WideSample, budget, closed, matches, names, of, recorded_samples,
+}
 
 test "a pattern takes a part's place, and may reuse its name" {
   result = budget().split("food", Composition([("food", 4.0), ("cafe", 1.0)]))
@@ -12,8 +14,6 @@ expect budget().split("food", Composition.even(["cafe", "rent"])) fails :repeate
 expect budget().split("tax", Composition.even(["cafe", "fun"])) fails :unknown_part("tax")
 expect of([1.0]).split("a", budget()).has_same_shares(budget())
 expect budget().split("fun", Composition.even(["fun"])).has_same_shares(budget())
-
-type Position = Int where 0 <= it < 4
 
 test "splitting multiplies shares, and keeps ratios exactly" (
   sample: WideSample,

@@ -4,19 +4,19 @@ import ./helpers {
   Count, Plan, WideSample, budget, group, headings, members_in_order, of, parts_in,
 }
 
-fn shown(whole: Composition, grouping: Grouping, total: Int) -> Text {
+fn rows_as_text(whole: Composition, grouping: Grouping, total: Int) -> Text {
   whole.subtotals(grouping, total).map(row => "{row.name} [{row.depth}] {row.units}").join(", ")
 }
 
 fn one_group(name: Str, members: [Str]) -> Grouping { Grouping([group(name, members)]) }
 
 test "the budget's subtotals" {
-  expect shown(budget(), headings(), 100)
+  expect rows_as_text(budget(), headings(), 100)
     == "housing [0] 51, rent [1] 41, utilities [1] 10, power [2] 7, water [2] 3, food [0] 24, "
       + "leisure [0] 14, fun [1] 14, bus [0] 11"
   expect budget().subtotals(headings(), 100).filter(row => row.is_group).map(row => row.name)
     == ["housing", "utilities", "leisure"]
-  expect shown(budget(), Grouping([]), 100)
+  expect rows_as_text(budget(), Grouping([]), 100)
     == "rent [0] 41, food [0] 24, power [0] 6, fun [0] 15, water [0] 3, bus [0] 11"
   expect budget().subtotals(headings(), 0).map(row => row.units) == List.filled(9, 0)
 }
@@ -28,29 +28,34 @@ expect budget().subtotals(one_group("food", ["fun", "bus"]), 100) fails :group_n
 
 test "spare units go to the outermost rows first, and then inward" {
   whole = of([14.0, 14.0, 14.0, 14.0, 15.0, 15.0, 914.0])
-  expect shown(whole, one_group("small", ["a", "b", "c", "d"]), 100)
+  expect rows_as_text(whole, one_group("small", ["a", "b", "c", "d"]), 100)
     == "small [0] 6, a [1] 2, b [1] 2, c [1] 1, d [1] 1, e [0] 2, f [0] 1, g [0] 91"
-  expect shown(of([92.0, 14.0, 894.0]), one_group("g", ["a", "b"]), 100)
+  expect rows_as_text(of([92.0, 14.0, 894.0]), one_group("g", ["a", "b"]), 100)
     == "g [0] 11, a [1] 9, b [1] 2, c [0] 89"
 }
 
 test "a group of 1 and 4 is as large as a part of 5" {
   (whole, grouping) = (of([1.0, 4.0, 5.0]), one_group("g", ["a", "b"]))
-  expect shown(whole, grouping, 5) == "g [0] 3, a [1] 1, b [1] 2, c [0] 2"
-  expect shown(whole.keep(["c", "a", "b"]), grouping, 5) == "c [0] 3, g [0] 2, a [1] 0, b [1] 2"
+  expect rows_as_text(whole, grouping, 5) == "g [0] 3, a [1] 1, b [1] 2, c [0] 2"
+  expect rows_as_text(whole.keep(["c", "a", "b"]), grouping, 5)
+    == "c [0] 3, g [0] 2, a [1] 0, b [1] 2"
 }
 
 test "subtotals are never too extreme" {
-  expect shown(of([1.0, 1.0, 1.0, F64(1.0).ldexp(-999)]), one_group("g", ["a", "b", "c"]), 100)
-    == "g [0] 100, a [1] 34, b [1] 33, c [1] 33, d [0] 0"
+  expect rows_as_text(
+    of([1.0, 1.0, 1.0, F64(1.0).ldexp(-999)]),
+    one_group("g", ["a", "b", "c"]),
+    100,
+  ) == "g [0] 100, a [1] 34, b [1] 33, c [1] 33, d [0] 0"
 }
 
 test "a group that's rounded up may have a spare unit for every member" {
-  expect shown(of([45.0, 45.0, 10.0]), one_group("g", ["a", "b"]), 2)
+  expect rows_as_text(of([45.0, 45.0, 10.0]), one_group("g", ["a", "b"]), 2)
     == "g [0] 2, a [1] 1, b [1] 1, c [0] 0"
 }
 
-// The ticket's rule, in exact arithmetic: the rows within a group, or the whole, that has `units`.
+// The rows within a group, or the whole, that has `units`, in exact arithmetic. Each member's quota
+// is rounded down, and the spare units go to the largest remainders.
 fn plain_rows(
   holder: Group?,
   units: Int,

@@ -2,7 +2,7 @@
 
 import composition { Basis, Composition, Contrast, Grouping, Trend }
 import random
-import ./helpers { names, of }
+import ./helpers { of, units }
 
 type Trip = direct | coordinates | nested_coordinates | trend
 
@@ -20,8 +20,6 @@ fn Trip.of(self, whole: Composition, other: Composition, times: (F64, F64)) -> C
     :trend => Trend.fit([(times.0, whole), (times.1, other)]).at(times.0)
   }
 }
-
-fn units(rows: [(Text, Int)]) -> List<Int> { rows.map(((_, count)) => count) }
 
 fn rounded_after(trip: Trip, whole: Composition, total: Int) -> List<Int> {
   units(trip.of(whole, Composition.even(whole.names()), (2025.0, 2026.0)).round(total))
