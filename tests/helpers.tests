@@ -1,6 +1,6 @@
 // Samples for the tests, and a plain model that works on floats, as the textbook formulas do.
 
-import composition { Composition, Contrast, Group, Grouping }
+import composition { Composition, Contrast, Group, Grouping, ZeroPolicy }
 import random
 
 pub const names: List<Text> = ["a", "b", "c", "d", "e", "f", "g", "h"]
@@ -120,6 +120,10 @@ pub fn plain_distance(a: [F64], b: [F64]) -> F64 {
   }
 
   (total / F64(a.size)).sqrt()
+}
+
+pub fn replacing(amounts: [F64], policy: ZeroPolicy) -> Composition {
+  Composition.replacing_zeros(named(amounts), policy, sample: "Monday")
 }
 
 // A sample in which the amount of b was zero.
