@@ -1,5 +1,6 @@
-import composition { Basis, Composition, Problem }
-import ./helpers { Count, WideSample, of, rounded, units }
+import composition { Composition, Problem }
+import ./helpers { Count, WideSample, at_least_one_or_none, of, rounded, units }
+import ./rounding_models { plain_at_least_one }
 
 fn at_least_one(amounts: [F64], total: Int) -> List<Int> {
   units(of(amounts).round_at_least_one(total))
@@ -57,33 +58,9 @@ test "a part may be one unit below its quota, and no more" {
     == "showing every part as at least 1 would put a part more than one unit below its share"
 }
 
-// Takes one unit at a time in exact arithmetic. Only at the end does it look at
-// whether that left a part more than a unit off, and then it returns none.
-fn model(amounts: [Int], total: Int) -> List<Int>? {
-  whole = amounts.sum()
-  var counts = rounded(amounts.map(amount => F64(amount)), total).map(count => max(count, 1))
-  while counts.sum() > total {
-    giver = List
-        .filled_by(amounts.size, at => at)
-        .filter(at => counts[at] >= 2)
-        .max_by(at => (counts[at] * whole - amounts[at] * total, -amounts[at], at))
-      else panic("there's a unit for each part")
-    counts[giver] -= 1
-  }
-
-  for at, count in counts {
-    if (count * whole - amounts[at] * total).abs() > whole { return none }
-  }
-
-  counts
-}
-
-fn answer(whole: Composition, total: Int) -> List<Int>? {
-  units(whole.round_at_least_one(total) catch :no_units_to_spare { return none })
-}
-
 fn expect_model(amounts: [Int], total: Int) {
-  expect answer(of(amounts.map(amount => F64(amount))), total) == model(amounts, total)
+  expect at_least_one_or_none(of(amounts.map(amount => F64(amount))), total)
+    == plain_at_least_one(amounts, total)
 }
 
 test "small amounts follow the model, ties and refusals included" {
@@ -140,7 +117,7 @@ test "no part is 0 or far from its quota, whatever the total" (sample: WideSampl
     return
   }
 
-  (before, after) = (rounded(amounts, total), answer(sample.whole(), total))
+  (before, after) = (rounded(amounts, total), at_least_one_or_none(sample.whole(), total))
   if not before.has(0) { expect after == before }
   quotas = helpers.closed(amounts).map(share => share * F64(total))
   counts = after else {
@@ -165,15 +142,6 @@ test "a total that's finer than the shares' precision has units to spare" {
   // A quota of 10.2 is known precisely, so it stays within a unit.
   expect at_least_one([1.0, 10.2e-18, 1e-30, 1e-30, 1e-30], 1_000_000_000_000_000_000)[1..]
     == [10, 1, 1, 1]
-}
-
-test "a trip through coordinates changes no tie, and no refusal" {
-  basis = Basis(helpers.names[..4])
-  for code in 0..20 * 20 * 4 {
-    amounts = [(code % 20 + 1) * 7, 1, (code / 20 % 20 + 1) * 7, code / 400 + 1]
-    back = basis.composition(basis.coordinates(of(amounts.map(amount => F64(amount)))))
-    for total in [4, 7, 10, 24, 100] { expect answer(back, total) == model(amounts, total) }
-  }
 }
 
 test "ties have plain rounding's tolerances" {

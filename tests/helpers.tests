@@ -40,6 +40,11 @@ pub fn units(rounding: [(Text, Int)]) -> List<Int> { rounding.map(((_, count)) =
 
 pub fn rounded(amounts: [F64], total: Int) -> List<Int> { units(of(amounts).round(total)) }
 
+// The numbers of `round_at_least_one`, or none if there are no units to spare.
+pub fn at_least_one_or_none(whole: Composition, total: Int) -> List<Int>? {
+  units(whole.round_at_least_one(total) catch :no_units_to_spare { return none })
+}
+
 pub fn contrast(numerator: [Str], denominator: [Str]) -> Contrast {
   Contrast {
     numerator: numerator.map(name => Text(name)),

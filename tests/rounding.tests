@@ -1,5 +1,6 @@
-import composition { Basis, Composition }
+import composition { Composition }
 import ./helpers { Count, WideSample, of, rounded, units }
+import ./rounding_models { exactly_rounded, plain_rounded }
 
 expect of([1.0, 1.0, 1.0]).round(100) == [("a", 34), ("b", 33), ("c", 33)]
 expect rounded([10.0, 20.0, 70.0], 100) == [10, 20, 70]
@@ -11,23 +12,6 @@ expect rounded([1.0, 1.0], Int.max_value()) == [1 << 62, (1 << 62) - 1]
 expect rounded([1.0, 2.0], -1) fails :negative_total
 expect "{of([1.0, 1.0, 1.0])}" == "a 33.4%, b 33.3%, c 33.3%"
 expect "{of([1.0, 1e-9])}" == "a 100.0%, b 0.0%"
-
-// Hands out one unit at a time, to whichever part is owed the most, in exact arithmetic.
-fn plain_rounded(amounts: [Int], total: Int) -> List<Int> {
-  whole = amounts.sum()
-  var counts = List.filled(amounts.size, 0)
-  for _ in 0..total {
-    owed = List.filled_by(amounts.size, at => amounts[at] * total - counts[at] * whole)
-    var best = 0
-    for at in 1..amounts.size {
-      if (owed[at], amounts[at]) > (owed[best], amounts[best]) { best = at }
-    }
-
-    counts[best] += 1
-  }
-
-  counts
-}
 
 test "small amounts round as they would in exact arithmetic, ties included" {
   for code in 0..8 * 8 * 8 * 8 {
@@ -76,17 +60,6 @@ test "a tie between two tiny parts goes to the larger" {
 test "a tie goes to the larger part when the total is large" {
   // The first two quotas are 6,360 and 31,360, each with 120/283 left over.
   expect rounded([144.0, 710.0, 1410.0], 100_000) == [6360, 31_361, 62_279]
-}
-
-// Rounds each quota down, and ranks what's left over, in exact arithmetic.
-fn exactly_rounded(amounts: [Int], total: Int) -> List<Int> {
-  whole = amounts.sum()
-  var counts = amounts.map(amount => amount * total / whole)
-  ranked = List
-    .filled_by(amounts.size, at => at)
-    .sorted_by(at => (-(amounts[at] * total % whole), -amounts[at], at))
-  for at in ranked[..total - counts.sum()] { counts[at] += 1 }
-  counts
 }
 
 type Steps = Int where 0 <= it <= 5
@@ -143,23 +116,6 @@ test "the printed percentages are the rounded ones, and add up to 100.0" (
 
   expect printed.sum(((_, tenths)) => tenths) == 1000
   expect printed == whole.round(1000)
-}
-
-test "sizes that differ only by rounding error are equal" {
-  basis = Basis(["a", "b", "c"])
-  back = basis.composition(basis.coordinates(of([1.0, 9.0, 9.0])))
-  expect back.round(100) == [("a", 5), ("b", 48), ("c", 47)]
-}
-
-test "a trip through coordinates changes no tie" {
-  basis = Basis(helpers.names[..4])
-  for code in 0..6 * 6 * 6 * 6 {
-    amounts = [code % 6 + 1, code / 6 % 6 + 1, code / 36 % 6 + 1, code / 216 + 1]
-    back = basis.composition(basis.coordinates(of(amounts.map(amount => F64(amount)))))
-    for total in [1, 2, 7, 100] {
-      expect units(back.round(total)) == plain_rounded(amounts, total)
-    }
-  }
 }
 
 test "sizes are equal to within one part in 10^12, however small they are" {

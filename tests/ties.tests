@@ -2,7 +2,8 @@
 
 import composition { Basis, Composition, Contrast, Grouping, Trend }
 import random
-import ./helpers { of, units }
+import ./helpers { at_least_one_or_none, names, of, units }
+import ./rounding_models { plain_at_least_one, plain_rounded }
 
 type Trip = direct | coordinates | nested_coordinates | trend
 
@@ -36,6 +37,34 @@ test "a tie beside a trace goes to the larger part, and then the earlier" {
 test "without a trip, such a tie holds at a million" {
   rock = of([0.002, 392_843.5, 330_155.5, 277_000.998])
   expect rounded_after(:direct, rock, 1_000_000) == [0, 392_844, 330_155, 277_001]
+}
+
+test "sizes that differ only by rounding error are equal" {
+  basis = Basis(["a", "b", "c"])
+  back = basis.composition(basis.coordinates(of([1.0, 9.0, 9.0])))
+  expect back.round(100) == [("a", 5), ("b", 48), ("c", 47)]
+}
+
+test "a trip through coordinates changes no tie in plain rounding" {
+  basis = Basis(names[..4])
+  for code in 0..6 * 6 * 6 * 6 {
+    amounts = [code % 6 + 1, code / 6 % 6 + 1, code / 36 % 6 + 1, code / 216 + 1]
+    back = basis.composition(basis.coordinates(of(amounts.map(amount => F64(amount)))))
+    for total in [1, 2, 7, 100] {
+      expect units(back.round(total)) == plain_rounded(amounts, total)
+    }
+  }
+}
+
+test "a trip through coordinates changes no tie or refusal in showing each part as at least 1" {
+  basis = Basis(names[..4])
+  for code in 0..20 * 20 * 4 {
+    amounts = [(code % 20 + 1) * 7, 1, (code / 20 % 20 + 1) * 7, code / 400 + 1]
+    back = basis.composition(basis.coordinates(of(amounts.map(amount => F64(amount)))))
+    for total in [4, 7, 10, 24, 100] {
+      expect at_least_one_or_none(back, total) == plain_at_least_one(amounts, total)
+    }
+  }
 }
 
 type Half = Int where 10 <= it < 4990
