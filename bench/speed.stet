@@ -1,9 +1,10 @@
 // Declaring zeros mustn't make a job slow. Each job's limit covers making its samples and
 // listing its last result's records.
 
-import composition { Composition, Problem, Trend, mean, weighted_mean }
+import composition { Composition, Problem, mean, weighted_mean }
 import random
-import ../test/jobs { Loop, cpu_micros, lists, moving_means, sample_set }
+import ../test/support/jobs { Loop, cpu_micros, moving_means }
+import ../test/support/samples { Summary, has_records, mean_of_set, sample_set }
 
 // A job that's slow is tried again, since the machine may just have been busy.
 fn check(what: Str, limit: Duration, is_right: fn() -> Bool fails Problem) {
@@ -19,24 +20,17 @@ fn check(what: Str, limit: Duration, is_right: fn() -> Bool fails Problem) {
 }
 
 fn means_of_sets(name: Str, count: Size, size: Size) -> List<Composition> {
-  List.filled_by(count, at => mean(sample_set("{name} {at}", size)))
+  List.filled_by(count, at => mean_of_set("{name} {at}", size))
 }
-
-type Summary = weighted | plain_mean | trend
 
 fn summaries_of_means(summary: Summary, count: Size) -> Bool fails Problem {
   means = means_of_sets("region", count, 100_000 / count)
   var last = means[0]
   for call in 0..1000 {
-    numbered = List.filled_by(count, at => (1.0 + F64((at * 7 + call) % 13), means[at]))
-    last = match summary {
-      :weighted => weighted_mean(numbered)
-      :plain_mean => mean(means)
-      :trend => Trend.fit(numbered).at(0.0)
-    }
+    last = summary.of_numbered(means, at => 1 + (at * 7 + call) % 13)
   }
 
-  lists(last, 100_000)
+  has_records(last, 100_000)
 }
 
 fn three_means_of_means() -> Bool fails Problem {
@@ -46,7 +40,7 @@ fn three_means_of_means() -> Bool fails Problem {
     last = wholes[0].interpolate(wholes[1], F64(call) / 1000.0).add(wholes[2])
   }
 
-  lists(last, 36_000)
+  has_records(last, 36_000)
 }
 
 fn running_average(samples: [Composition]) -> Composition {
@@ -63,7 +57,7 @@ fn two_running_averages(size: Size) -> Bool fails Problem {
   other = mean([running_average(sample_set("other", size))])
   var last = one
   for sample in sample_set("own", 10_000) { last = sample.subtract(one).add(other) }
-  lists(last, 2 * size + 1)
+  has_records(last, 2 * size + 1)
 }
 
 fn bootstrap() -> Bool fails Problem {
@@ -74,7 +68,7 @@ fn bootstrap() -> Bool fails Problem {
     last = mean(drawn.map(at => samples[at]))
   }
 
-  lists(last, Set.of(drawn).size)
+  has_records(last, Set.of(drawn).size)
 }
 
 fn main() {
@@ -88,6 +82,6 @@ fn main() {
   check("running averages of 30,000", 5s, () => two_running_averages(30_000))
   check("running averages of 6,000", 5s, () => two_running_averages(6000))
   check("a bootstrap", 5s, () => bootstrap())
-  check("moving means", 2s, () => lists(moving_means()[8040], 720))
+  check("moving means", 2s, () => has_records(moving_means()[8040], 720))
   for job in Loop.all { check(job.name, 5s, () => job.is_right()) }
 }

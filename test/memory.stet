@@ -3,7 +3,8 @@
 
 import composition { Problem }
 import tasks
-import ./jobs { Loop, lists, moving_means }
+import ./support/jobs { Loop, moving_means }
+import ./support/samples { has_records }
 
 fn check(what: Str, megabytes: Size, is_right: concurrent fn() -> Bool fails Problem) {
   limits = tasks.Limits { cpu: :total(60s), memory: megabytes * 1_000_000 }
@@ -16,6 +17,6 @@ fn check(what: Str, megabytes: Size, is_right: concurrent fn() -> Bool fails Pro
 }
 
 fn main() {
-  check("moving means", 200, () => moving_means().all(whole => lists(whole, 720)))
+  check("moving means", 200, () => moving_means().all(whole => has_records(whole, 720)))
   for job in Loop.all { check(job.name, 50, () => job.is_right()) }
 }

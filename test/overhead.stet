@@ -1,41 +1,25 @@
 // Makes each kind of summary, of few samples and of many, with zeros declared and then with their
 // replacements typed in. Declaring them should make it take only a few times as long.
 
-import composition { Composition, Trend, mean, weighted_mean }
+import composition { Composition, mean }
 import random
-import ./jobs { cpu_micros }
+import ./support/jobs { cpu_micros }
+import ./support/samples { Summary, means_of_chunks, sample_set }
 
 const count = 10_000
 
 // Most take about twice as long. The rest is room for a busy machine.
 const most_overhead = 6.0
 
-type Summary = plain_mean | weighted | trend
 type Input = samples | changes_from_a_mean
 
-fn Input.made_with(self, zero: F64) -> List<Composition> {
-  samples = List.filled_by(count, at => {
-    amounts = [("a", 1.0), ("b", 1.0 + F64(at % 97)), ("c", zero)]
-    Composition.replacing_zeros(amounts, :amount(0.5), sample: "day {at}")
-  })
-
-  baseline = mean(samples.chunks(count / 20).map(chunk => mean(chunk)))
+fn Input.made_with(self, c: F64) -> List<Composition> {
+  samples = sample_set("day", count, c)
+  baseline = mean(means_of_chunks(samples, 20))
   match self {
     :samples => samples
     :changes_from_a_mean => samples.map(sample => sample.subtract(baseline))
   }
-}
-
-fn Summary.of(self, wholes: [Composition]) -> Composition {
-  match self {
-    :plain_mean => mean(wholes)
-    :weighted => weighted_mean(numbered(wholes))
-    :trend => Trend.fit(numbered(wholes)).at(F64(wholes.size) / 2.0)
-  }
-}
-
-fn numbered(wholes: [Composition]) -> List<(F64, Composition)> {
-  List.filled_by(wholes.size, at => (F64(at + 1), wholes[at]))
 }
 
 // Times summaries of `size` values that are drawn with repeats.

@@ -3,24 +3,12 @@
 
 import composition { Composition, Problem, Trend, mean, weighted_mean }
 import random
-import ./jobs { cpu_micros, sample, sample_set }
+import ./support/jobs { cpu_micros }
+import ./support/samples { Use, mean_of_set, sample, sample_set }
 
 // A use takes a few microseconds, and one that merged these values' records would take thousands.
 const most_micros = 200
 const most_micros_for_each_value = 20
-
-type Use = move_between | go_between | average_both | fit_to_both
-
-fn Use.apply(self, own: Composition, one: Composition, other: Composition) -> Composition {
-  match self {
-    :move_between => own.subtract(one).add(other)
-    :go_between => one.interpolate(other, 0.5).add(own)
-    :average_both => weighted_mean([(8.0, own), (1.0, one), (1.0, other)])
-    :fit_to_both => Trend.fit([(0.0, one), (1.0, other), (2.0, own)]).at(1.0)
-  }
-}
-
-fn mean_of_set(name: Str, size: Size) -> Composition { mean(sample_set(name, size)) }
 
 // A call that's slow is tried again, since the machine may just have been busy.
 fn check_time(what: Str, value_count: Int, call: fn() -> Composition fails Problem) {

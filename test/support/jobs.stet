@@ -1,23 +1,13 @@
-// The samples and jobs that several scripts measure.
+// The jobs whose time and memory are both measured.
 
 import composition { Composition, Problem, mean, weighted_mean }
 import random
 import runtime
+import ./samples { has_records, sample_set }
 
 pub fn cpu_micros() -> Int {
   runtime.read(:cpu_micros) else panic("a native program counts its time")
 }
-
-pub fn sample(name: Str, at: Int) -> Composition {
-  amounts = [("a", 1.0), ("b", 1.0 + F64(at % 97)), ("c", 0.0)]
-  Composition.replacing_zeros(amounts, :amount(0.5), sample: "{name} {at}")
-}
-
-pub fn sample_set(name: Str, count: Size) -> List<Composition> {
-  List.filled_by(count, at => sample(name, at))
-}
-
-pub fn lists(whole: Composition, count: Int) -> Bool { whole.replacements().size == count }
 
 pub fn moving_means() -> List<Composition> {
   hours = sample_set("hour", 8760)
@@ -58,5 +48,5 @@ pub fn Loop.is_right(self) -> Bool fails Problem {
     }
   }
 
-  lists(whole, 101)
+  has_records(whole, 101)
 }
