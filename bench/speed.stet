@@ -3,20 +3,13 @@
 
 import composition { Composition, Problem, mean, weighted_mean }
 import random
-import ../test/support/jobs { Loop, cpu_micros, moving_means }
+import ../test/support/jobs { Loop, moving_means }
 import ../test/support/samples { Summary, has_records, mean_of_set, sample_set }
+import ../test/support/timing { check_time }
 
-// A job that's slow is tried again, since the machine may just have been busy.
-fn check(what: Str, limit: Duration, is_right: fn() -> Bool fails Problem) {
-  for _ in 0..3 {
-    start = cpu_micros()
-    if not is_right() { panic("wrong answer: {what}") }
-    took = cpu_micros() - start
-    Console.print("{what}: {took / 1000} ms, of {limit.ms()}")
-    if took < limit.micros() { return }
-  }
-
-  panic("too slow: {what}")
+fn time_job(what: Str, limit: Duration, is_right: fn() -> Bool fails Problem) {
+  took = check_time(what, limit, tries: 3, is_right: is_right)
+  Console.print("{what}: {took / 1000} ms, of {limit.ms()}")
 }
 
 fn means_of_sets(name: Str, count: Size, size: Size) -> List<Composition> {
@@ -74,14 +67,14 @@ fn bootstrap() -> Bool fails Problem {
 fn main() {
   for summary in Summary.all {
     for count in [25, 50, 200] {
-      check("{summary.name} of {count} means", 5s, () => summaries_of_means(summary, count))
+      time_job("{summary.name} of {count} means", 5s, () => summaries_of_means(summary, count))
     }
   }
 
-  check("three means of means", 5s, () => three_means_of_means())
-  check("running averages of 30,000", 5s, () => two_running_averages(30_000))
-  check("running averages of 6,000", 5s, () => two_running_averages(6000))
-  check("a bootstrap", 5s, () => bootstrap())
-  check("moving means", 2s, () => has_records(moving_means()[8040], 720))
-  for job in Loop.all { check(job.name, 5s, () => job.is_right()) }
+  time_job("three means of means", 5s, () => three_means_of_means())
+  time_job("running averages of 30,000", 5s, () => two_running_averages(30_000))
+  time_job("running averages of 6,000", 5s, () => two_running_averages(6000))
+  time_job("a bootstrap", 5s, () => bootstrap())
+  time_job("moving means", 2s, () => has_records(moving_means()[8040], 720))
+  for job in Loop.all { time_job(job.name, 5s, () => job.is_right()) }
 }

@@ -4,9 +4,11 @@
 
 import composition { Composition, Problem, mean }
 import tasks
+import ./support/isolation { check_within }
 import ./support/samples { Summary, Use, has_records, means_of_chunks, sample_set }
 
 const count = 10_000
+const limits = tasks.Limits { cpu: :total(20s), memory: 256 << 20 }
 
 // What a summary is made from.
 type Source = samples | twenty_means | fifty_means | running_average
@@ -46,22 +48,10 @@ const summaries: List<(Summary, Source)> = [
 ]
 
 fn main() {
-  limits = tasks.Limits { cpu: :total(20s), memory: 256 << 20 }
-  var failures = 0
   for (summary, source) in summaries {
     for use in Use.all {
-      verdict = (if tasks.isolated(limits, f: () => has_every_record(summary, source, use)) {
-        "ok"
-      } else {
-        "wrong records"
-      }) catch tasks.StopReport(report) {
-        "{report}"
-      }
-
-      Console.print("{summary.name} of {source.name}, {use.name}: {verdict}")
-      if verdict != "ok" { failures += 1 }
+      what = "{use.name}, on {summary.name} of {source.name}"
+      check_within(what, limits, () => has_every_record(summary, source, use))
     }
   }
-
-  if failures > 0 { panic("{failures} cases failed") }
 }

@@ -4,21 +4,10 @@
 import composition { Basis, Composition, Contrast, Group, Grouping, Problem, Trend }
 import math
 import tasks
+import ./support/isolation { check_within }
 
 const count = 100_000
-
-fn check(what: Str, is_right: concurrent fn() -> Bool fails Problem) {
-  start = Clock.monotonic()
-  has_passed = tasks.isolated(
-    limits: tasks.Limits { cpu: :total(60s) },
-    () => is_right(),
-  ) catch tasks.StopReport(report) {
-    panic("{what}: {report}")
-  }
-
-  if not has_passed { panic("wrong answer: {what}") }
-  Console.print("{what}: {(Clock.monotonic() - start).ms()} ms")
-}
+const limits = tasks.Limits { cpu: :total(60s) }
 
 fn many_parts() {
   names = List.filled_by(count, at => "part {at}")
@@ -26,22 +15,28 @@ fn many_parts() {
   whole = Composition.replacing_zeros(amounts, :amount(0.5), sample: "wide")
   even = Composition.even(names.reversed())
 
-  check("shares", () => {
+  check_within("shares", limits, () => {
     math.exact_sum(whole.shares().map(((_, share)) => share)).is_near(1.0, 1e-15)
   })
 
-  check("add", () => whole.add(whole).subtract(whole).has_same_shares(whole))
-  check("interpolate", () => whole.interpolate(even, 0.5).distance(whole.scale(0.5)) < 1e-9)
-  check("drop", () => whole.drop("part 7").ratio("part 6", "part 3") == 2.0)
-  check("round", () => whole.round(1_000_000).sum(((_, units)) => units) == 1_000_000)
-  check("coordinates", () => {
+  check_within("add", limits, () => whole.add(whole).subtract(whole).has_same_shares(whole))
+  check_within("interpolate", limits, () => {
+    whole.interpolate(even, 0.5).distance(whole.scale(0.5)) < 1e-9
+  })
+
+  check_within("drop", limits, () => whole.drop("part 7").ratio("part 6", "part 3") == 2.0)
+  check_within("round", limits, () => {
+    whole.round(1_000_000).sum(((_, units)) => units) == 1_000_000
+  })
+
+  check_within("coordinates", limits, () => {
     basis = Basis(names, [Contrast { numerator: names[..1000], denominator: names[1000..] }])
     back = basis.composition(basis.coordinates(whole))
     basis.contrasts().size == count - 1 and back.distance(whole) < 1e-9
   })
 
   // Listing the contrasts on each call, to compare them, would take minutes.
-  check("coordinates, 1,000 times through an equal basis", () => {
+  check_within("coordinates, 1,000 times through an equal basis", limits, () => {
     basis = Basis(names)
     equal = Basis(names.reversed(), basis.contrasts())
     coordinates = basis.coordinates(whole)
@@ -60,20 +55,20 @@ fn many_traces() {
   names = List.filled_by(count, at => "part {at}")
 
   // Every other part is a trace, and its unit comes from one of 50,000 that all tie.
-  check("at least 1, with half of the parts giving", () => {
+  check_within("at least 1, with half of the parts giving", limits, () => {
     amounts = List.filled_by(count, at => (names[at][..], if at % 2 == 0 { 2.75 } else { 0.25 }))
     rows = Composition(amounts).round_at_least_one(count / 2 * 3)
     rows.map(((_, units)) => units) == List.filled_by(count, at => 2 - at % 2)
   })
 
-  check("at least 1, with just enough units", () => {
+  check_within("at least 1, with just enough units", limits, () => {
     amounts = List.filled_by(count, at => (names[at][..], F64(at + 1)))
     Composition(amounts).round_at_least_one(count).all(((_, units)) => units == 1)
   })
 
   // This has the most rounds, since the shares' precision is then some 18,000 units.
   for traces in [18_000, count - 1] {
-    check("at least 1, with one part giving {traces} units", () => {
+    check_within("at least 1, with one part giving {traces} units", limits, () => {
       amounts = List.filled_by(count, at => {
         (names[at][..], if at == 0 { 1.0 } else if at <= traces { 1e-30 } else { 1.2e-19 })
       })
@@ -95,7 +90,7 @@ fn many_groups() {
   // Each part has a whole quota of this total.
   total = 99_900_100
 
-  check("groups side by side", () => {
+  check_within("groups side by side", limits, () => {
     grouping = Grouping(List.filled_by(count / 2, at => {
       Group { name: "pair {at}", members: names[2 * at..2 * at + 2] }
     }))
@@ -110,7 +105,7 @@ fn many_groups() {
 
   // The first part is the innermost, and then the outermost.
   for order in [names, names.reversed()] {
-    check("groups all nested", () => {
+    check_within("groups all nested", limits, () => {
       grouping = Grouping(chain(order, innermost: [order[0]]))
       rows = whole.subtotals(grouping, total)
       whole.merge(grouping).shares() == [("group {count - 1}", 1.0)]
@@ -121,7 +116,7 @@ fn many_groups() {
     })
   }
 
-  check("groups in one long cycle", () => {
+  check_within("groups in one long cycle", limits, () => {
     _ = Grouping(chain(names, innermost: ["group {count - 1}"])) catch :group_within_itself(_) {
       return true
     }
@@ -129,7 +124,7 @@ fn many_groups() {
     false
   })
 
-  check("split", () => {
+  check_within("split", limits, () => {
     pieces = List.filled_by(count, at => "piece {at}")
     result = whole.split("part 7", Composition.even(pieces))
     result.names().size == 2 * count - 1
@@ -157,7 +152,7 @@ fn many_merges() {
   // A merge mustn't take time for each group, since there may be far more of those than parts.
   threes = List.filled_by(9, at => Group { name: "three {at}", members: names[3 * at..3 * at + 3] })
   for depth in [1, count] {
-    check("merging many samples, {depth} deep", () => {
+    check_within("merging many samples, {depth} deep", limits, () => {
       grouping = Grouping(
         threes + List.filled_by(depth, at => {
           Group {
@@ -179,13 +174,16 @@ fn many_samples() {
     (F64(at), Composition.replacing_zeros(amounts, :amount(0.5), sample: "day {at}"))
   })
 
-  check("mean", () => {
+  check_within("mean", limits, () => {
     center = composition.mean(samples.map(((_, sample)) => sample))
     center.replacements().size == count and center.ratio("b", "a").is_near(1.41421, 1e-5)
   })
 
-  check("trend", () => Trend.fit(samples).at(F64(3 * count)).ratio("b", "a").is_near(8.0, 1e-9))
-  check("coordinates through an equal basis", () => {
+  check_within("trend", limits, () => {
+    Trend.fit(samples).at(F64(3 * count)).ratio("b", "a").is_near(8.0, 1e-9)
+  })
+
+  check_within("coordinates through an equal basis", limits, () => {
     basis = Basis(["a", "b", "c"])
     equal = Basis(["c", "b", "a"], basis.contrasts())
     samples.all(
@@ -193,20 +191,20 @@ fn many_samples() {
     )
   })
 
-  check("moving average", () => {
+  check_within("moving average", limits, () => {
     var average = samples[0].1
     for (_, sample) in samples { average = average.interpolate(sample, 0.1) }
     average.replacements().size == count
   })
 
-  check("changes from the mean", () => {
+  check_within("changes from the mean", limits, () => {
     center = composition.mean(samples.map(((_, sample)) => sample))
     changes = samples.map(((_, sample)) => sample.subtract(center))
     average = composition.mean(changes)
     average.ratio("b", "a").is_near(1.0, 1e-12) and average.replacements().size == count
   })
 
-  check("changes from another group's mean", () => {
+  check_within("changes from another group's mean", limits, () => {
     wholes = samples.map(((_, sample)) => sample)
     baseline = composition.mean(wholes[..count / 2])
     average = composition.mean(wholes[count / 2..].map(sample => sample.subtract(baseline)))

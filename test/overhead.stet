@@ -3,8 +3,8 @@
 
 import composition { Composition, mean }
 import random
-import ./support/jobs { cpu_micros }
 import ./support/samples { Summary, means_of_chunks, sample_set }
+import ./support/timing { micros_for }
 
 const count = 10_000
 
@@ -23,15 +23,16 @@ fn Input.made_with(self, c: F64) -> List<Composition> {
 }
 
 // Times summaries of `size` values that are drawn with repeats.
-fn micros_for(summary: Summary, size: Size, wholes: [Composition]) -> Int {
+fn micros_to_make(summary: Summary, size: Size, wholes: [Composition]) -> Int {
   var rng = random.new(1)
-  start = cpu_micros()
-  for _ in 0..4 * count / size {
-    whole = summary.of(List.filled_by(size, _ => wholes[rng.below(wholes.size)]))
-    if not whole.has("a") { panic("a summary has its samples' parts") }
-  }
+  micros_for(summary.name, () => {
+    for _ in 0..4 * count / size {
+      whole = summary.of(List.filled_by(size, _ => wholes[rng.below(wholes.size)]))
+      if not whole.has("a") { return false }
+    }
 
-  cpu_micros() - start
+    true
+  })
 }
 
 fn main() {
@@ -43,8 +44,8 @@ fn main() {
         // The best of several tries is the one that other programs disturbed least.
         var with_zeros = Int.max_value(), without = Int.max_value()
         for _ in 0..5 {
-          with_zeros = min(with_zeros, micros_for(summary, size, declared))
-          without = min(without, micros_for(summary, size, typed))
+          with_zeros = min(with_zeros, micros_to_make(summary, size, declared))
+          without = min(without, micros_to_make(summary, size, typed))
         }
 
         overhead = F64(with_zeros) / F64(without)

@@ -3,31 +3,22 @@
 
 import composition { Composition, Problem, Trend, mean, weighted_mean }
 import random
-import ./support/jobs { cpu_micros }
 import ./support/samples { Use, mean_of_set, sample, sample_set }
+import ./support/timing { check_time }
 
 // A use takes a few microseconds, and one that merged these values' records would take thousands.
-const most_micros = 200
-const most_micros_for_each_value = 20
+const time_for_a_call = 200us
+const time_for_each_value = 20us
 
-// A call that's slow is tried again, since the machine may just have been busy.
-fn check_time(what: Str, value_count: Int, call: fn() -> Composition fails Problem) {
-  var took = 0
-  for _ in 0..20 {
-    start = cpu_micros()
-    if not call().has("a") { panic("a result has its samples' parts") }
-    took = cpu_micros() - start
-    if took <= most_micros + most_micros_for_each_value * value_count { return }
-  }
-
-  Console.print("{what} took {took} microseconds")
-  panic("a call was slow")
+fn check_quick(what: Str, value_count: Int, call: fn() -> Composition fails Problem) {
+  limit = time_for_a_call + time_for_each_value * value_count
+  _ = check_time(what, limit, tries: 20, is_right: () => call().has("a"))
 }
 
 fn check_uses(what: Str, one: Composition, other: Composition) {
   own = sample("own", 0)
   for use in Use.all {
-    check_time("{use.name}, on {what},", 3, () => use.apply(own, one, other))
+    check_quick("{use.name}, on {what},", 3, () => use.apply(own, one, other))
   }
 }
 
@@ -40,7 +31,7 @@ fn drawn_summaries() {
     })
 
     what = "drawn summary {step}"
-    check_time(what, drawn.size, () => weighted_mean(drawn))
+    check_quick(what, drawn.size, () => weighted_mean(drawn))
     summary = if step % 2 == 0 { weighted_mean(drawn) } else { Trend.fit(drawn).at(1.5) }
     check_uses(what, summary, pool[rng.below(pool.size)])
     pool.push(summary)
@@ -68,7 +59,7 @@ fn chains_over_the_same_samples() {
     window = mean(samples[at..at + 2000])
     weighted = weighted_mean([(9.0, weighted), (1.0, window)])
     smoothed = smoothed.interpolate(window, 0.1)
-    check_time("8 calls on a weighted mean of {at + 1} windows", 16, () => {
+    check_quick("8 calls on a weighted mean of {at + 1} windows", 16, () => {
       var whole = weighted
       for extra in extras[..8] { whole = whole.interpolate(extra, 0.5) }
       whole
@@ -76,7 +67,7 @@ fn chains_over_the_same_samples() {
 
     remedied = mean([copy smoothed])
     check_uses("the mean of a chain of {at + 1} windows", remedied, other)
-    check_time("50 means in a row, from the mean of a chain of {at + 1} windows", 50, () => {
+    check_quick("50 means in a row, from the mean of a chain of {at + 1} windows", 50, () => {
       var whole = remedied
       for extra in extras { whole = mean([whole, extra]) }
       whole

@@ -2,12 +2,7 @@
 
 import composition { Composition, Problem, mean, weighted_mean }
 import random
-import runtime
 import ./samples { has_records, sample_set }
-
-pub fn cpu_micros() -> Int {
-  runtime.read(:cpu_micros) else panic("a native program counts its time")
-}
 
 pub fn moving_means() -> List<Composition> {
   hours = sample_set("hour", 8760)
