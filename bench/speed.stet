@@ -1,5 +1,6 @@
-// Declaring zeros mustn't make a job slow. Each job's limit covers making its samples and
-// listing its last result's records.
+// Guards that whole jobs with declared zeros take seconds at most, in the optimized build that
+// test/speed.sh makes. Each job's limit covers making its samples and listing its last result's
+// records.
 
 import composition { Composition, Problem, mean, weighted_mean }
 import random

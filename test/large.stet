@@ -1,5 +1,6 @@
-// Runs each call on a whole with very many parts, and on very many samples that each had a zero.
-// Anything that took time in proportion to the square of either would never finish.
+// Guards that the calls give right answers for a whole with very many parts, and for very many
+// samples that each had a zero. Anything that took time in proportion to the square of either would
+// never finish.
 
 import composition { Basis, Composition, Contrast, Group, Grouping, Problem, Trend }
 import math

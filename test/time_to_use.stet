@@ -1,5 +1,7 @@
-// Builds means and trends in many shapes, and times each way of using them. A call's time should
-// follow how many values it's handed, and not their records or how they were made.
+// Guards that using a mean or a trend takes time for the values that the call is handed, and not
+// for their records or how they were made.
+//
+// It builds means and trends in many shapes, and times each way of using them.
 
 import composition { Composition, Problem, Trend, mean, weighted_mean }
 import random

@@ -1,5 +1,4 @@
-// Declaring zeros mustn't make a job large. This is apart from speed.stet, since a program that
-// limits a job's memory runs more slowly.
+// Guards that declaring zeros doesn't make many means large, or a long loop grow without end.
 
 import tasks
 import ./support/isolation { check_within }

@@ -1,5 +1,7 @@
-// Makes each kind of summary, of few samples and of many, with zeros declared and then with their
-// replacements typed in. Declaring them should make it take only a few times as long.
+// Guards that declaring zeros makes a mean or a trend take only a few times as long to make.
+//
+// It makes each kind of summary, of few samples and of many, with zeros declared and then with
+// their replacements typed in.
 
 import composition { Composition, mean }
 import random

@@ -1,6 +1,7 @@
-// Applies each kind of summary to each of many samples, in each way, and then summarizes the
-// results. Every sample had a zero, so every summary has many records. None of this should cost
-// much more for that, and a case that paid for all the records on each call would need gigabytes.
+// Guards that using a mean or a trend takes no memory for each of its records, and loses none.
+//
+// It applies each kind of summary to each of many samples, in each way, and keeps the results. A
+// case that paid for all the records on each call would need gigabytes.
 
 import composition { Composition, Problem, mean }
 import tasks
