@@ -8,7 +8,7 @@ import random
 import ./support/samples { Use, mean_of_set, sample, sample_set }
 import ./support/timing { check_time }
 
-// A use takes a few microseconds, and one that merged these values' records would take thousands.
+// A use takes a few microseconds, and one that united these values' records would take thousands.
 const time_for_a_call = 200us
 const time_for_each_value = 20us
 
