@@ -67,6 +67,10 @@ pub fn forecasting_keeps_records(
   forecast = Trend.fit(samples).at(time) catch _ { return proof_only(true) }
   back = basis.composition(basis.coordinates(forecast)) catch _ { return proof_only(true) }
   (_, sample) = samples[index]
+
+  // What's due is known without looking at how records are listed, and that keeps the search short.
+  prove has_all(back.records_due(), sample.records_due())
+
   (before, after) = (sample.replacements(), back.replacements())
   proof_only(sample.has_met_collision() or back.has_met_collision() or has_all(after, before))
 }
