@@ -163,7 +163,6 @@ proof fn nodes_differ_in_their_parts(tree: Partition, low: Int, high: Int) {
 
   if low < high and tree.branches.get(high - tree.part_count) is some(branch) {
     (one, other) = (branch.numerator, branch.denominator)
-    prove tree.is_under(tree.first_part(one), high) and tree.is_under(tree.first_part(other), high)
     nodes_above_one_are_nested(tree, tree.first_part(one), low, one)
 
     // The same goes for the other child.
